@@ -1,0 +1,20 @@
+# Notes
+
+## Open questions about the spec
+- **What is the median of four readings?** We take the lower of the middle two, and not their mean.
+  With the mean, a liar and one warm sensor could earn hold time while two honest sensors read too
+  cold. If the faulty controller's entry is empty, it's the middle one of the other three.
+- **Does a dip below the recipe's temperature restart the hold?** We pause it. The recipe's limit on
+  the hold stage says how many rounds may be lost before the batch is flagged.
+- **Does the round that ends the heating count as hold time?** We say no. Its reading shows that the
+  cooker has just got there, and not that it has spent a round there.
+- **Should a batch be flagged for getting too hot?** The spec names no ceiling, so there's none.
+
+## Rules that must always hold
+1. Whatever the faulty controller says, the honest ones end each round with identical lists.
+2. Each honest controller's true reading is in that list, in its own place.
+3. The faulty controller can't drag the median outside the honest readings, or work the valves.
+4. Hold time counts only rounds whose agreed median meets the recipe's temperature, and no batch
+   passes without all of its hold time.
+5. Every cycle ends, and all honest controllers give the same verdict in the same round.
+6. A message between two honest controllers is never lost or changed.
