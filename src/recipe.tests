@@ -1,0 +1,64 @@
+const example: [u8] = embed "../recipes/tuna.txt"
+
+const heat = "heat to 116 within 30 rounds\n"
+const hold = "hold for 55 rounds within 65 rounds\n"
+const cool = "cool to 40 within 30 rounds\n"
+
+const tuna = Recipe {
+  heat_to: 116.0,
+  heat_limit: 30,
+  hold_for: 55,
+  hold_limit: 65,
+  cool_to: 40.0,
+  cool_limit: 30,
+}
+
+fn rejection(text: Str) -> (Int, Problem)? {
+  _ = parse(text) catch e { return (e.line_number, e.problem) }
+  none
+}
+
+test "the example recipe is read" { expect parse(example.utf8_lossy()) == tuna }
+
+test "comments, spacing and Windows files are accepted" {
+  text = "\u{feff}  heat\tto 116 within 30 rounds # vent first\n\n{hold}{cool}"
+  expect parse(text.replace("\n", "\r\n")) == tuna
+}
+
+test "any recipe reads back" (recipe: Recipe) {
+  text = """
+    heat to {recipe.heat_to} within {recipe.heat_limit} rounds
+    hold for {recipe.hold_for} rounds within {recipe.hold_limit} rounds
+    cool to {recipe.cool_to} within {recipe.cool_limit} rounds
+    """
+  expect parse(text) == recipe
+}
+
+test "the three steps have to be there, in order" {
+  expect rejection("") == (1, :expected_heat)
+  expect rejection("# tuna\n{hold}{heat}{cool}") == (2, :expected_heat)
+  expect rejection("{heat}{cool}") == (2, :expected_hold)
+  expect rejection("{heat}{hold}") == (3, :expected_cool)
+  expect rejection("{heat}{hold}cool to 40 within 30 hours") == (3, :expected_cool)
+  expect rejection("{heat}{hold}{cool}{cool}") == (4, :expected_end)
+}
+
+test "a number is refused rather than rounded" {
+  degrees = each("hot", "116.05", "116,5", "nan", "99999999999999999999")
+  expect rejection("heat to {degrees} within 30 rounds") == (1, :bad_temperature)
+  count = each("0", "-1", "1.5", "9223372036854775808")
+  expect rejection("heat to 116 within {count} rounds") == (1, :bad_rounds)
+}
+
+test "steps that contradict each other are refused" {
+  expect rejection("{heat}hold for 2 rounds within 1 round\n{cool}") == (2, :hold_too_long)
+  expect rejection("{heat}hold for 1 round within 1 round\n{cool}") is none
+  expect rejection("{heat}{hold}cool to 116 within 30 rounds") == (3, :cooling_too_warm)
+}
+
+test "a damaged recipe is read or refused, with no panic" (position: u16, new_byte: u8?) {
+  var text = copy example
+  index = Int(position) % text.size
+  if new_byte is some(byte) { text[index] = byte } else { text.truncate(index) }
+  _ = rejection(text.utf8_lossy())
+}
