@@ -1,0 +1,110 @@
+// A batch's progress through its recipe, driven by one median in each round.
+import ./readings { Temperature }
+import ./recipe { Recipe }
+
+// Steam comes on this far above the recipe's temperature, so that the cooker's swings and the
+// sensors' errors don't cost hold time.
+const steam_margin: Temperature = 1.5
+
+pub type Stage = heating | holding | cooling
+pub type Valves = shut | steam | water
+pub type Flag = heated_too_slowly | held_too_little | cooled_too_slowly | too_few_readings
+pub type Verdict = passed | flagged(Flag)
+
+pub type Cook {
+  pub readonly recipe: Recipe,
+  pub readonly stage: Stage = :heating,
+  pub readonly rounds: Int = 0,
+  pub readonly rounds_in_stage: Int = 0,
+  pub readonly held: Int = 0,
+  pub readonly verdict: Verdict? = none,
+}
+  // No batch passes without all of its hold time.
+  claim if @verdict == :passed { @stage == :cooling }
+  claim match @stage {
+    :heating => @held == 0
+    :holding => 0 <= @held < @recipe.hold_for
+    :cooling => @held == @recipe.hold_for
+  }
+
+  // No stage outlasts its limit.
+  claim 0 <= @rounds_in_stage <= limit(@recipe, @stage)
+  claim if @verdict is none { @rounds_in_stage < limit(@recipe, @stage) }
+  claim @rounds_in_stage <= @rounds <= earlier_limits(@recipe, @stage) + @rounds_in_stage
+
+spec fn earlier_limits(recipe: Recipe, stage: Stage) -> Int {
+  match stage {
+    :heating => 0
+    :holding => recipe.heat_limit
+    :cooling => recipe.heat_limit + recipe.hold_limit
+  }
+}
+
+table limit(recipe: Recipe, stage: Stage) -> Int {
+  _ | :heating => recipe.heat_limit
+  _ | :holding => recipe.hold_limit
+  _ | :cooling => recipe.cool_limit
+}
+
+table overrun(stage: Stage) -> Flag {
+  :heating => :heated_too_slowly
+  :holding => :held_too_little
+  :cooling => :cooled_too_slowly
+}
+
+pub fn Cook.new(recipe: Recipe) -> Cook { Cook { recipe } }
+
+// Returns the state after one more round. A verdict is final, and later rounds change nothing.
+pub fn Cook.after(self, median: Temperature?) -> Cook {
+  claim result.recipe == @recipe
+  claim if @verdict is none { result.rounds == @rounds + 1 } else { result == self }
+
+  // Hold time counts just those rounds of the hold whose median meets the recipe's temperature.
+  spec is_hot = median is some(agreed) and agreed >= @recipe.heat_to
+  claim result.held == @held + Int(@verdict is none and @stage == :holding and is_hot)
+
+  // A batch passes in the first round of cooling whose median is cool enough, and in no other.
+  spec is_cool = median is some(agreed) and agreed <= @recipe.cool_to
+  claim if @verdict is none {
+    (result.verdict == :passed) == (@stage == :cooling and is_cool)
+  }
+
+  if @verdict is not none { return self }
+  var next = self
+  next.rounds += 1
+  next.rounds_in_stage += 1
+  some(temperature) = median else {
+    next.verdict = :flagged(:too_few_readings)
+    return next
+  }
+
+  match @stage {
+    :heating => if temperature >= @recipe.heat_to {
+      next.stage = :holding
+      next.rounds_in_stage = 0
+    }
+    :holding => if temperature >= @recipe.heat_to {
+      next.held += 1
+      if next.held == @recipe.hold_for {
+        next.stage = :cooling
+        next.rounds_in_stage = 0
+      }
+    }
+    :cooling => if temperature <= @recipe.cool_to { next.verdict = :passed }
+  }
+
+  if next.verdict is none and next.rounds_in_stage == limit(@recipe, next.stage) {
+    next.verdict = :flagged(overrun(next.stage))
+  }
+
+  next
+}
+
+// What to ask of the valves until the next round.
+pub fn Cook.valves(self, median: Temperature?) -> Valves {
+  if @verdict is not none { return :shut }
+  if @stage == :cooling { return :water }
+  temperature = median else return :shut
+  setpoint = @recipe.heat_to.checked_add(steam_margin) else return :steam
+  if temperature < setpoint { :steam } else { :shut }
+}
