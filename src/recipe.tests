@@ -1,17 +1,10 @@
+import ./samples { tuna }
+
 const example: [u8] = embed "../recipes/tuna.txt"
 
 const heat = "heat to 116 within 30 rounds\n"
 const hold = "hold for 55 rounds within 65 rounds\n"
 const cool = "cool to 40 within 30 rounds\n"
-
-const tuna = Recipe {
-  heat_to: 116.0,
-  heat_limit: 30,
-  hold_for: 55,
-  hold_limit: 65,
-  cool_to: 40.0,
-  cool_limit: 30,
-}
 
 fn rejection(text: Str) -> (Int, Problem)? {
   _ = parse(text) catch e { return (e.line_number, e.problem) }

@@ -1,0 +1,53 @@
+// The rules that each controller follows. A round has two time slots: reports in the first, and
+// relays in the second. A controller acts at each slot's deadline on whatever has come by then, so
+// a silent peer can't make it wait. It doesn't know which peer is faulty.
+import ./agreement { common_list }
+import ./cook { Cook, Valves }
+import ./readings { Id, Readings, Temperature, median, no_readings, per_controller }
+import ./recipe { Recipe }
+
+// A message doesn't name its sender. Each peer has its own link, so nobody can pose as another, and
+// an inbox has a place for each link.
+pub data Report { round: Int, reading: Temperature }
+pub data Relay { round: Int, heard: Readings }
+
+pub type Controller {
+  pub readonly id: Id,
+  pub readonly round: Int = 0,
+  pub readonly heard: Readings = no_readings,
+  pub readonly list: Readings = no_readings,
+  pub readonly cook: Cook,
+}
+
+pub fn Controller.new(id: Id, recipe: Recipe) -> Controller {
+  Controller { id, cook: Cook(recipe) }
+}
+
+// Starts the next round, and returns the report to send to every peer.
+pub fn Controller.report(edit self, reading: Temperature) -> Report {
+  @round += 1
+  @heard = per_controller(source => if source == @id { some(reading) } else { none })
+  Report { round: @round, reading }
+}
+
+// Runs at the deadline for reports, and returns the relay to send to every peer.
+pub fn Controller.relay(edit self, inbox: [Report?; 4]) -> Relay {
+  @heard = per_controller(peer => {
+    if peer == @id { return @heard[peer] }
+    if inbox[peer] is some(report) and report.round == @round { report.reading } else { none }
+  })
+
+  Relay { round: @round, heard: @heard }
+}
+
+// Runs at the deadline for relays, and returns this controller's vote on the valves.
+pub fn Controller.decide(edit self, inbox: [Relay?; 4]) -> Valves {
+  relays = per_controller(peer => {
+    if inbox[peer] is some(relay) and relay.round == @round { relay.heard } else { no_readings }
+  })
+
+  @list = common_list(@id, @heard, relays)
+  agreed = median(@list)
+  @cook = @cook.after(agreed)
+  @cook.valves(agreed)
+}
