@@ -1,0 +1,110 @@
+// Four controllers on the simulated network. The claims here hold for every attack, and not just
+// those that the simulator's faults make.
+import ./controller { Controller, Relay, Report }
+import ./cook { Cook, Valves }
+import ./network { Fate, Interference, deliver }
+import ./readings { Id, Temperature, how_many, median, per_controller }
+import ./recipe { Recipe }
+
+// Everything that the faulty controller does wrong in one round. It runs the same rules as the
+// others, but any message that it sends can be replaced, so it may as well be running anything.
+pub data Attack {
+  reports: Interference<Report> = Interference {},
+  relays: Interference<Relay> = Interference {},
+  vote: Fate<Valves> = :delivered,
+}
+
+pub type Cluster {
+  pub readonly faulty: Id?,
+  pub readonly controllers: [Controller; 4],
+
+  // The rounds so far in which at least two honest sensors met the recipe's temperature.
+  hot_rounds: ProofOnly<Int> = proof_only(0),
+}
+  claim every id in 0..4 { @controllers[id].id == id }
+
+  // The honest controllers have identical lists. They also have the same stage, hold time and
+  // verdict after every round, so they pass or flag the batch in the same round.
+  claim every id in 0..4 {
+    if @faulty != id {
+      in_step(@controllers[id], @controllers[first_honest(@faulty)])
+    }
+  }
+
+  // A liar can't earn hold time that the honest sensors don't support.
+  claim @controllers[first_honest(@faulty)].cook.held <= @hot_rounds
+  claim @hot_rounds <= @controllers[first_honest(@faulty)].round
+
+spec fn in_step(a: Controller, b: Controller) -> Bool {
+  a.round == b.round and a.list == b.list and a.cook == b.cook
+}
+
+fn first_honest(faulty: Id?) -> Id {
+  claim faulty != result
+
+  if faulty == 0 { 1 } else { 0 }
+}
+
+pub fn Cluster.new(recipe: Recipe, faulty: Id?) -> Cluster {
+  claim result.faulty == faulty and result.witness().cook == Cook(recipe)
+
+  Cluster { faulty, controllers: per_controller(id => Controller(id, recipe)) }
+}
+
+// An honest controller, which can speak for them all.
+pub fn Cluster.witness(self) -> Controller { @controllers[first_honest(@faulty)] }
+
+// Runs one round on these sensor readings, and returns what the valves do.
+pub fn Cluster.run_round(edit self, sensed: [Temperature; 4], attack: Attack) -> Valves {
+  claim @faulty == old @faulty
+
+  // Every honest controller's list has every honest controller's true reading.
+  claim every id in 0..4 {
+    every source in 0..4 {
+      if @faulty != id and @faulty != source { @controllers[id].list[source] == sensed[source] }
+    }
+  }
+
+  // There's always a median. At least two honest readings are that hot, and one is that cool.
+  claim median(@witness().list) is some(agreed)
+    and how_many(id => @faulty != id and sensed[id] >= agreed) >= 2
+    and how_many(id => @faulty != id and sensed[id] <= agreed) >= 1
+
+  // That median drives the recipe, and the valves do what the honest controllers ask.
+  claim @witness().cook == (old self).witness().cook.after(median(@witness().list))
+  claim result == @witness().cook.valves(median(@witness().list))
+
+  var nodes = @controllers
+  reports = [
+    nodes[0].report(sensed[0]),
+    nodes[1].report(sensed[1]),
+    nodes[2].report(sensed[2]),
+    nodes[3].report(sensed[3]),
+  ]
+  report_inboxes = per_controller(id => deliver(reports, id, @faulty, attack.reports))
+  relays = [
+    nodes[0].relay(report_inboxes[0]),
+    nodes[1].relay(report_inboxes[1]),
+    nodes[2].relay(report_inboxes[2]),
+    nodes[3].relay(report_inboxes[3]),
+  ]
+  relay_inboxes = per_controller(id => deliver(relays, id, @faulty, attack.relays))
+  votes = [
+    nodes[0].decide(relay_inboxes[0]),
+    nodes[1].decide(relay_inboxes[1]),
+    nodes[2].decide(relay_inboxes[2]),
+    nodes[3].decide(relay_inboxes[3]),
+  ]
+
+  spec heat_to = @witness().cook.recipe.heat_to
+  spec is_hot = how_many(id => @faulty != id and sensed[id] >= heat_to) >= 2
+  @controllers = nodes
+  @hot_rounds = proof_only(@hot_rounds + Int(is_hot))
+  tally(per_controller(id => if @faulty == id { attack.vote.apply(votes[id]) } else { votes[id] }))
+}
+
+// The valves are wired to open only on three votes.
+fn tally(votes: [Valves?; 4]) -> Valves {
+  if votes.count(vote => vote == :steam) >= 3 { return :steam }
+  if votes.count(vote => vote == :water) >= 3 { :water } else { :shut }
+}

@@ -1,0 +1,69 @@
+import ./samples { tuna }
+
+const sensed: [Temperature; 4] = [115.9, 116.0, 116.1, 116.2]
+
+fn honest(cluster: Cluster) -> List<Controller> {
+  cluster.controllers.filter(controller => cluster.faulty != controller.id)
+}
+
+fn report_fate(reading: Temperature?) -> Fate<Report> {
+  if reading is some(told) { :replaced(Report { round: 1, reading: told }) } else { :lost }
+}
+
+test "with no fault, all four lists are the readings" {
+  var cluster = Cluster(tuna, none)
+  expect cluster.run_round(sensed, Attack {}) == :steam
+  expect cluster.controllers.all(controller => controller.list == [115.9, 116.0, 116.1, 116.2])
+}
+
+test "every way of telling each peer hot, cold or nothing leaves the lists identical" {
+  faulty: Id = each(0..4)
+  lies: [Temperature?; 3] = [20.0, 130.0, none]
+  for choice in 0..3.pow(8) {
+    told = per_controller(peer => lies[choice / 3.pow(peer) % 3])
+    relayed = per_controller(peer => lies[choice / 3.pow(4 + peer) % 3])
+    attack = Attack {
+      reports: Interference { outgoing: per_controller(peer => report_fate(told[peer])) },
+      relays: Interference {
+        outgoing: per_controller(peer => :replaced(Relay { round: 1, heard: [relayed[peer]; 4] })),
+      },
+    }
+
+    var cluster = Cluster(tuna, faulty)
+    _ = cluster.run_round(sensed, attack)
+    for controller in honest(cluster) {
+      expect controller.list == cluster.witness().list
+      expect controller.list[controller.id] == sensed[controller.id]
+    }
+  }
+}
+
+test "a liar and one warm sensor earn no hold time" {
+  var cluster = Cluster(tuna, 3)
+  _ = cluster.run_round([116.0; 4], Attack {})
+  _ = cluster.run_round([115.9, 115.9, 130.0, 999.0], Attack {})
+  expect cluster.witness().cook.stage == :holding and cluster.witness().cook.held == 0
+  _ = cluster.run_round([115.9, 116.0, 116.0, 999.0], Attack {})
+  expect cluster.witness().cook.held == 1
+}
+
+test "the faulty controller's vote can't work the valves" {
+  attack = Attack { vote: each(:lost, :replaced(:water), :replaced(:steam), :replaced(:shut)) }
+  var cluster = Cluster(tuna, each(0..4))
+  expect cluster.run_round([20.0; 4], attack) == :steam
+  expect cluster.run_round([125.0; 4], attack) == :shut
+}
+
+test "the honest controllers stay in step under any attack" (
+  recipe: Recipe,
+  faulty: Id?,
+  rounds: List<([Temperature; 4], Attack)>,
+) {
+  var cluster = Cluster(recipe, faulty)
+  for (readings, attack) in rounds {
+    _ = cluster.run_round(readings, attack)
+    for controller in honest(cluster) {
+      expect controller.list == cluster.witness().list and controller.cook == cluster.witness().cook
+    }
+  }
+}
