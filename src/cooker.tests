@@ -1,0 +1,29 @@
+fn temperature_after(degrees: F64, valves: Valves, has_steam: Bool = true) -> Temperature {
+  var cooker = Cooker { degrees }
+  cooker.advance(valves, has_steam)
+  cooker.temperature()
+}
+
+test "steam heats, water cools, and a shut cooker loses a little heat" {
+  expect temperature_after(115.0, :steam) == 117.0
+  expect temperature_after(115.0, :water) == 108.0
+  expect temperature_after(120.0, :shut) == 119.5
+}
+
+test "an outage stops the steam, and not the water" {
+  expect temperature_after(120.0, :steam, has_steam: false) == 119.5
+  expect temperature_after(115.0, :water, has_steam: false) == 108.0
+}
+
+test "the cooker stays between its water and its steam" (steps: List<(Valves, u8)>) {
+  var cooker = Cooker()
+  for (valves, rounds) in steps {
+    for _ in 0..rounds { cooker.advance(valves, true) }
+    expect 15.0 <= cooker.temperature() <= 135.0
+  }
+}
+
+test "sensors are off by no more than the noise" (noise: Noise, seed: Int) {
+  var rng = random.new(seed)
+  expect Cooker().sense(noise, edit rng).all(reading => (reading - 20.0).abs() <= noise)
+}
