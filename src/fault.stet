@@ -1,0 +1,96 @@
+// The ways that the faulty controller can misbehave. A fault only proposes an Attack, and the
+// network decides which links that can touch.
+import random { Rng }
+import ./cluster { Attack }
+import ./controller { Relay, Report }
+import ./cook { Valves }
+import ./network { Fate, Interference }
+import ./readings { Id, Readings, Temperature, per_controller }
+
+// How far a lie is from the truth.
+const exaggeration: Temperature = 30.0
+
+pub table Fault | description: Str {
+  silent        | "silent"
+  lossy         | "losing messages"
+  late          | "a round late"
+  hot           | "lying hot"
+  cold          | "lying cold"
+  two_faced     | "two-faced"
+  babbling      | "babbling"
+}
+
+// The faulty controller is allowed to know every sensor's reading.
+pub data Situation { round: Int, sensed: [Temperature; 4], sensed_before: [Temperature; 4]? }
+
+// What the faulty controller tells one peer in one round.
+data Story { report: Fate<Report>, relay: Fate<Relay> }
+
+pub fn Fault.attack(self, liar: Id, now: Situation, edit rng: Rng) -> Attack {
+  stories = per_controller(_ => @story(liar, now, edit rng))
+  Attack {
+    reports: Interference {
+      outgoing: per_controller(peer => stories[peer].report),
+      is_incoming_lost: @incoming_losses(edit rng),
+    },
+    relays: Interference {
+      outgoing: per_controller(peer => stories[peer].relay),
+      is_incoming_lost: @incoming_losses(edit rng),
+    },
+    vote: @vote(edit rng),
+  }
+}
+
+fn Fault.story(self, liar: Id, now: Situation, edit rng: Rng) -> Story {
+  match self {
+    :silent => silence
+    :lossy => Story {
+      report: maybe_lost(:delivered, edit rng),
+      relay: maybe_lost(:delivered, edit rng),
+    }
+    :late => shifted(liar, now.round - 1, now.sensed_before else return silence, 0.0)
+    :hot => shifted(liar, now.round, now.sensed, exaggeration)
+    :cold => shifted(liar, now.round, now.sensed, -exaggeration)
+    :two_faced => shifted(liar, now.round, now.sensed, exaggeration * rng.between(-1, 1))
+    :babbling => {
+      report = Report { round: now.round, reading: any_temperature(edit rng) }
+      heard: Readings = per_controller(_ => any_temperature(edit rng))
+      Story {
+        report: maybe_lost(:replaced(report), edit rng),
+        relay: maybe_lost(:replaced(Relay { round: now.round, heard }), edit rng),
+      }
+    }
+  }
+}
+
+const silence = Story { report: :lost, relay: :lost }
+
+// A story that hangs together: the liar's report, and all that it relays, are off by the same.
+fn shifted(liar: Id, round: Int, sensed: [Temperature; 4], shift: Temperature) -> Story {
+  Story {
+    report: :replaced(Report { round, reading: sensed[liar] + shift }),
+    relay: :replaced(Relay { round, heard: per_controller(id => some(sensed[id] + shift)) }),
+  }
+}
+
+fn Fault.incoming_losses(self, edit rng: Rng) -> [Bool; 4] {
+  per_controller(_ => self == :lossy and is_lost(edit rng))
+}
+
+fn Fault.vote(self, edit rng: Rng) -> Fate<Valves> {
+  match self {
+    :silent | :late => :lost
+    :lossy => maybe_lost(:delivered, edit rng)
+    :hot => :replaced(:water)
+    :cold => :replaced(:steam)
+    :two_faced | :babbling => :replaced(Valves.all[rng.below(Valves.all.size)])
+  }
+}
+
+fn is_lost(edit rng: Rng) -> Bool { rng.below(3) == 0 }
+
+fn maybe_lost<T>(take fate: Fate<T>, edit rng: Rng) -> Fate<T> {
+  if is_lost(edit rng) { :lost } else { fate }
+}
+
+fn any_temperature(edit rng: Rng) -> Temperature { Temperature.units(rng.between(-999, 9999)) }
