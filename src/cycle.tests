@@ -1,0 +1,44 @@
+import ./samples { tuna }
+
+const healthy = Setup { recipe: tuna, culprit: none, noise: 0.0 }
+
+fn ending(setup: Setup, seed: Int = 1) -> (Verdict, Int, Int) {
+  var rng = random.new(seed)
+  outcome = run(setup, edit rng)
+  (outcome.verdict, outcome.round, outcome.held)
+}
+
+// From 20 degrees, 135 - 115 * 0.9^n first reaches 116 at n = 18, which round 19 reads. The hold
+// takes rounds 20 to 74, and 15 + 103 * 0.93^n first falls to 40 at n = 20.
+test "a healthy cycle passes" { expect ending(healthy) == (:passed, 94, 55) }
+
+test "with exact sensors, no fault changes a cycle at all" {
+  culprit = Culprit { id: each(0..4), fault: each(Fault.all) }
+  expect ending(Setup { ..healthy, culprit }) == ending(healthy)
+}
+
+test "with ordinary noise, no fault spoils a good batch" (culprit: Culprit, seed: Int) {
+  expect ending(Setup { ..healthy, culprit, noise: 0.5 }, seed).0 == :passed
+}
+
+test "a short outage delays the batch" {
+  (verdict, round, held) = ending(Setup { ..healthy, outages: [Outage { first: 30, last: 37 }] })
+  expect verdict == :passed and round > 94 and held == 55
+}
+
+test "no fault hides a long outage" (culprit: Culprit?, seed: Int) {
+  setup = Setup { ..healthy, culprit, noise: 0.5, outages: [Outage { first: 30, last: 50 }] }
+  expect ending(setup, seed).0 == :flagged(:held_too_little)
+}
+
+test "a recipe that's beyond the cooker is flagged at its limit" {
+  expect ending(Setup { ..healthy, recipe: Recipe { ..tuna, heat_to: 140.0 } })
+    == (:flagged(:heated_too_slowly), 30, 0)
+  expect ending(Setup { ..healthy, recipe: Recipe { ..tuna, cool_to: 10.0 } })
+    == (:flagged(:cooled_too_slowly), 104, 55)
+}
+
+test "an outage includes its first and last rounds" {
+  outages = [Outage { first: 6, last: 6 }, Outage { first: 2, last: 3 }]
+  expect [1, 2, 3, 4, 5, 6, 7].filter(round => has_steam(outages, round)) == [1, 4, 5, 7]
+}
