@@ -13,6 +13,21 @@ pub data Culprit { id: Id, fault: Fault }
 // The rounds in which the boiler gives no steam.
 pub data Outage { first: Rounds, last: Rounds } where first <= last
 
+pub Outage is Shown {
+  fn text(self) -> Text { "{@first}-{@last}" }
+}
+
+pub Outage is FromText {
+  misfit = "must be a first and a last round, such as 30-37"
+
+  fn read(text: Str) -> Outage? {
+    (from, some(to)) = text.cut('-') else return none
+    first = try Rounds.of(try from.to_int())
+    last = try Rounds.of(try to.to_int())
+    if first <= last { Outage { first, last } } else { none }
+  }
+}
+
 pub data Setup { recipe: Recipe, culprit: Culprit?, noise: Noise, outages: List<Outage> = [] }
 
 pub data Outcome { verdict: Verdict, round: Int, held: Int, cluster: Cluster }

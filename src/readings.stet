@@ -5,6 +5,9 @@ pub type Temperature = Decimal(1)
 
 pub type Id = Int where 0 <= it < 4
 
+// How the user knows each controller.
+pub const letters: [Str; 4] = ["A", "B", "C", "D"]
+
 // One entry for each controller, which is none if its reading isn't known.
 pub type Readings = [Temperature?; 4]
 

@@ -1,0 +1,54 @@
+// The command line, and the setup that it gives each cycle.
+import cli
+import random { Rng }
+import ./cooker { Noise }
+import ./cycle { Culprit, Outage, Setup }
+import ./fault { Fault }
+import ./readings { Id, letters }
+import ./recipe { Recipe }
+
+type Count = Int where it >= 1
+
+data Letter { id: Id }
+
+Letter is Shown {
+  fn text(self) -> Text { letters[@id] }
+}
+
+Letter is FromText {
+  misfit = "must be A, B, C or D"
+
+  fn read(text: Str) -> Letter? {
+    Letter { id: try letters.find_where(letter => letter.equals_no_case_ascii(text)) }
+  }
+}
+
+// Simulates four controllers, one of them faulty, and prints each cooking cycle's verdict.
+pub data Options {
+  recipe: cli.File,
+  cycles: Count = 1,      // how many batches to cook
+  seed: Int = 1,          // the same seed gives the same run
+  faulty: Letter?,        // which controller is faulty, or else one is drawn for each cycle
+  fault: Fault?,          // how it misbehaves, or else a fault is drawn for each cycle
+  healthy: Bool,          // make no controller faulty
+  noise: Noise = 0.5,     // the most degrees that an honest sensor is off by
+  outages: List<Outage>,  // cut the steam for these rounds of each cycle
+}
+  where not healthy or (faulty is none and fault is none),
+    "--healthy can't go with --faulty or --fault"
+
+pub Options is cli.Cli {
+  recipe as "RECIPE"
+  faulty as "--faulty LETTER"
+  fault as "--fault"
+  noise as "--noise DEGREES"
+  outages as "--outage FIRST-LAST"
+}
+
+pub fn Options.setup(self, recipe: Recipe, edit rng: Rng) -> Setup {
+  // Both are drawn even if they aren't needed, so that a seed's noise is the same for every fault.
+  drawn_id = rng.below(4)
+  drawn_fault = Fault.all[rng.below(Fault.all.size)]
+  culprit = Culprit { id: @faulty?.id else drawn_id, fault: @fault else drawn_fault }
+  Setup { recipe, culprit: if @healthy { none } else { culprit }, noise: @noise, outages: @outages }
+}
