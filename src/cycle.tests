@@ -4,7 +4,7 @@ const healthy = Setup { recipe: tuna, culprit: none, noise: 0.0 }
 
 fn ending(setup: Setup, seed: Int = 1) -> (Verdict, Int, Int) {
   var rng = random.new(seed)
-  outcome = run(setup, edit rng)
+  outcome = run(setup, edit rng, _ => {})
   (outcome.verdict, outcome.round, outcome.held)
 }
 
@@ -40,5 +40,18 @@ test "a recipe that's beyond the cooker is flagged at its limit" {
 
 test "an outage includes its first and last rounds" {
   outages = [Outage { first: 6, last: 6 }, Outage { first: 2, last: 3 }]
-  expect [1, 2, 3, 4, 5, 6, 7].filter(round => has_steam(outages, round)) == [1, 4, 5, 7]
+  expect [1, 2, 3, 4, 5, 6, 7].filter(round => is_boiler_up(outages, round)) == [1, 4, 5, 7]
+}
+
+test "hold time is earned only while the cooker is really hot, to within the noise" (
+  culprit: Culprit?,
+  noise: Noise,
+  seed: Int,
+) {
+  setup = Setup { ..healthy, culprit, noise, outages: [Outage { first: 30, last: 37 }] }
+  var rng = random.new(seed), held = 0
+  _ = run(setup, edit rng, round => {
+    if round.cluster.witness().cook.held > held { expect round.actual + noise >= 116.0 }
+    held = round.cluster.witness().cook.held
+  })
 }

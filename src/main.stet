@@ -16,7 +16,11 @@ fn run_cycles(options: Options, chosen: Recipe) {
   for number in 1..=options.cycles {
     var rng = random.stream(options.seed, number)
     setup = options.setup(chosen, edit rng)
-    outcome = cycle.run(setup, edit rng)
+    if options.trace { Console.print(display.trace_heading()) }
+    outcome = cycle.run(setup, edit rng, round => {
+      if options.trace { Console.print(display.trace_line(round)) }
+    })
+
     Console.print(display.outcome_line(number, setup, outcome))
     if outcome.verdict == :passed { passed += 1 }
   }

@@ -88,3 +88,35 @@ test "a reader that goes away ends the tool with 141" with scenarios {
     expect process.wait_for_exit(1m) == 141
   })
 }
+
+const short = """
+  heat to 40 within 5 rounds
+  hold for 2 rounds within 3 rounds
+  cool to 39 within 5 rounds
+  """
+
+test "a trace shows each round" with scenarios {
+  with_tool(() => {
+    write_file("short", short)
+    expect run_command("short --trace --noise 0 --faulty D --fault hot --outage 3-3") == printed([
+      "round actual      A      B      C      D median   held  stage    valves",
+      "    1   20.0   20.0   20.0   20.0   50.0   20.0      0  heating  steam",
+      "    2   31.5   31.5   31.5   31.5   61.5   31.5      0  heating  steam",
+      "    3   41.8   41.8   41.8   41.8   71.8   41.8      0  holding  shut (outage)",
+      "    4   41.7   41.7   41.7   41.7   71.7   41.7      1  holding  shut",
+      "    5   41.6   41.6   41.6   41.6   71.6   41.6      2  cooling  water",
+      "    6   39.8   39.8   39.8   39.8   69.8   39.8      2  cooling  water",
+      "    7   38.0   38.0   38.0   38.0   68.0   38.0      2  done     shut",
+      "cycle 1: PASSED by A B C in round 7, held 2 of 2; D was lying hot",
+    ])
+  })
+}
+
+test "a seed's noise is the same for every fault" with scenarios {
+  with_tool(() => {
+    healthy = Text(run_command("tuna --trace --healthy").stdout.lines()[3].first_bytes(33))
+    for fault in ["lossy", "babbling"] {
+      expect run_command("tuna --trace --faulty D --fault {fault}").stdout.contains(healthy)
+    }
+  })
+}

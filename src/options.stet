@@ -33,6 +33,7 @@ pub data Options {
   healthy: Bool,          // make no controller faulty
   noise: Noise = 0.5,     // the most degrees that an honest sensor is off by
   outages: List<Outage>,  // cut the steam for these rounds of each cycle
+  trace: Bool,            // print a line for each round
 }
   where not healthy or (faulty is none and fault is none),
     "--healthy can't go with --faulty or --fault"
