@@ -15,6 +15,7 @@ pub type Controller {
   pub readonly id: Id,
   pub readonly round: Int = 0,
   pub readonly heard: Readings = no_readings,
+  pub readonly relays: [Readings; 4] = [no_readings; 4],
   pub readonly list: Readings = no_readings,
   pub readonly cook: Cook,
 }
@@ -42,11 +43,11 @@ pub fn Controller.relay(edit self, inbox: [Report?; 4]) -> Relay {
 
 // Runs at the deadline for relays, and returns this controller's vote on the valves.
 pub fn Controller.decide(edit self, inbox: [Relay?; 4]) -> Valves {
-  relays = per_controller(peer => {
+  @relays = per_controller(peer => {
     if inbox[peer] is some(relay) and relay.round == @round { relay.heard } else { no_readings }
   })
 
-  @list = common_list(@id, @heard, relays)
+  @list = common_list(@id, @heard, @relays)
   agreed = median(@list)
   @cook = @cook.after(agreed)
   @cook.valves(agreed)

@@ -6,6 +6,8 @@ import ./readings { Id, Readings, Temperature, letters, median }
 
 const ids: [Id; 4] = [0, 1, 2, 3]
 
+fn honest_ids(faulty: Id?) -> List<Id> { ids.filter(id => faulty != id) }
+
 table reason(flag: Flag) -> Str {
   :heated_too_slowly => "heated too slowly"
   :held_too_little   => "too little hold time"
@@ -21,7 +23,7 @@ fn verdict_text(verdict: Verdict) -> Text {
 }
 
 pub fn outcome_line(number: Int, setup: Setup, outcome: Outcome) -> Text {
-  honest = ids.filter(id => setup.culprit?.id != id).map(id => letters[id]).join(" ")
+  honest = honest_ids(setup.culprit?.id).map(id => letters[id]).join(" ")
   blame = if setup.culprit is some(culprit) {
     "{letters[culprit.id]} was {culprit.fault.description}"
   } else {
@@ -57,4 +59,34 @@ pub fn trace_line(round: Round) -> Text {
   stage = if cook.verdict is none { cook.stage.name } else { "done" }
   outage = if round.has_steam { "" } else { " (outage)" }
   "{number}{temperatures}{column("{cook.held}")}  {stage.pad_end(7)}  {round.valves.name}{outage}"
+}
+
+// A table for each honest controller, in which the list is the majority of each column.
+pub fn explanation(round: Round) -> Text {
+  var text = ""
+  for id in honest_ids(round.cluster.faulty) {
+    controller = round.cluster.controllers[id]
+    text.add("\n{letters[id]} in round {round.number}:\n")
+    text.add(labeled_row("", letter_columns()))
+    text.add(labeled_row("heard", list_columns(controller.heard)))
+    for peer in ids.filter(other => other != id) {
+      text.add(labeled_row("{letters[peer]} relays", relay_columns(controller, peer)))
+    }
+
+    text.add(labeled_row("list", list_columns(controller.list)))
+  }
+
+  text
+}
+
+fn labeled_row(label: Str, columns: Str) -> Text { "  {label.pad_end(8)}{columns}\n" }
+
+// A dot stands for an entry that has no vote: the peer's own reading, or the receiver's.
+fn relay_columns(receiver: Controller, peer: Id) -> Text {
+  columns = ids.map(source => {
+    if source == peer or source == receiver.id { return column(".") }
+    temperature_column(receiver.relays[peer][source])
+  })
+
+  columns.join("")
 }

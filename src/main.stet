@@ -19,6 +19,7 @@ fn run_cycles(options: Options, chosen: Recipe) {
     if options.trace { Console.print(display.trace_heading()) }
     outcome = cycle.run(setup, edit rng, round => {
       if options.trace { Console.print(display.trace_line(round)) }
+      if options.explain == round.number { Console.print(display.explanation(round)) }
     })
 
     Console.print(display.outcome_line(number, setup, outcome))

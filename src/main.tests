@@ -120,3 +120,44 @@ test "a seed's noise is the same for every fault" with scenarios {
     }
   })
 }
+
+test "an explanation shows each honest controller's majorities" with scenarios {
+  with_tool(() => {
+    expect run_command("tuna --explain 2 --noise 0 --faulty B --fault cold") == printed([
+      "",
+      "A in round 2:",
+      "                A      B      C      D",
+      "  heard      31.5    1.5   31.5   31.5",
+      "  B relays      .      .    1.5    1.5",
+      "  C relays      .    1.5      .   31.5",
+      "  D relays      .    1.5   31.5      .",
+      "  list       31.5    1.5   31.5   31.5",
+      "",
+      "C in round 2:",
+      "                A      B      C      D",
+      "  heard      31.5    1.5   31.5   31.5",
+      "  A relays      .    1.5      .   31.5",
+      "  B relays    1.5      .      .    1.5",
+      "  D relays   31.5    1.5      .      .",
+      "  list       31.5    1.5   31.5   31.5",
+      "",
+      "D in round 2:",
+      "                A      B      C      D",
+      "  heard      31.5    1.5   31.5   31.5",
+      "  A relays      .    1.5   31.5      .",
+      "  B relays    1.5      .    1.5      .",
+      "  C relays   31.5    1.5      .      .",
+      "  list       31.5    1.5   31.5   31.5",
+      "",
+      "cycle 1: PASSED by A C D in round 94, held 55 of 55; B was lying cold",
+    ])
+  })
+}
+
+test "late messages are shown as missing" with scenarios {
+  with_tool(() => {
+    lines = run_command("tuna --explain 2 --noise 0 --faulty B --fault late").stdout.lines()
+    expect lines[3] == "  heard      31.5      -   31.5   31.5"
+    expect lines[4] == "  B relays      .      .      -      -"
+  })
+}

@@ -34,12 +34,14 @@ pub data Options {
   noise: Noise = 0.5,     // the most degrees that an honest sensor is off by
   outages: List<Outage>,  // cut the steam for these rounds of each cycle
   trace: Bool,            // print a line for each round
+  explain: Count?,        // show what each honest controller heard in this round
 }
   where not healthy or (faulty is none and fault is none),
     "--healthy can't go with --faulty or --fault"
 
 pub Options is cli.Cli {
   recipe as "RECIPE"
+  explain as "--explain ROUND"
   faulty as "--faulty LETTER"
   fault as "--fault"
   noise as "--noise DEGREES"
