@@ -69,6 +69,21 @@ pub fn Cook.after(self, median: Temperature?) -> Cook {
     (result.verdict == :passed) == (@stage == :cooling and is_cool)
   }
 
+  // The hold starts at the first hot median, and each stage's rounds are counted from its start.
+  claim if @verdict is none {
+    (result.stage == :heating) == (@stage == :heating and not is_hot)
+      and result.rounds_in_stage == if result.stage == @stage { @rounds_in_stage + 1 } else { 0 }
+  }
+
+  // A batch that has a median is flagged only once its stage has had every round that it's allowed.
+  claim if @verdict is none and median is not none and result.verdict is some(:flagged(_)) {
+    result.rounds_in_stage == match result.stage {
+      :heating => @recipe.heat_limit
+      :holding => @recipe.hold_limit
+      :cooling => @recipe.cool_limit
+    }
+  }
+
   if @verdict is not none { return self }
   var next = self
   next.rounds += 1
@@ -102,6 +117,9 @@ pub fn Cook.after(self, median: Temperature?) -> Cook {
 
 // What to ask of the valves until the next round.
 pub fn Cook.valves(self, median: Temperature?) -> Valves {
+  // Water never spoils a batch that's still cooking.
+  claim if result == :water { @held == @recipe.hold_for }
+
   if @verdict is not none { return :shut }
   if @stage == :cooling { return :water }
   temperature = median else return :shut
