@@ -18,3 +18,19 @@
    passes without all of its hold time.
 5. Every cycle ends, and all honest controllers give the same verdict in the same round.
 6. A message between two honest controllers is never lost or changed.
+
+## Other rules
+- The faulty controller's entry is empty unless two honest controllers heard the same value from it.
+- A message from another round is ignored.
+- A stage that reaches its goal in its last allowed round has succeeded. A hold that can no longer
+  succeed is still flagged only when its rounds run out.
+- A cycle stops at its verdict, with the valves shut. A flagged batch isn't cooled.
+- Controllers ask for steam while the median is less than 1.5 degrees above the recipe's temperature.
+- A controller with fewer than three entries in its list flags the batch. That can only happen to the
+  faulty one, whose verdict isn't printed.
+- Each cycle starts at 20 degrees. The steam is at 135 and the water at 15, so a recipe that's beyond
+  them is accepted, and its batches are flagged.
+- A seed gives the same sensor noise whichever fault is chosen.
+- A recipe whose hold is longer than its limit, or that doesn't cool below its heating temperature,
+  is refused. So is a repeated option, apart from `--outage`.
+- `--explain` prints nothing for a round that the cycle doesn't reach.
