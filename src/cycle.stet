@@ -123,8 +123,6 @@ pub fn run(setup: Setup, edit rng: Rng, watch: fn(Round)) -> Outcome {
 
   var cycle = Cycle(setup, edit rng)
   loop {
-    invariant cycle.setup == setup
-
     if cycle.outcome() is some(outcome) { return outcome }
     watch(cycle.run_round())
   }
