@@ -16,13 +16,13 @@ A valve opens on three votes. The cooker is a toy model, and says nothing about 
 Build it with `stet build -o tmp/cook`. Then:
 
     $ tmp/cook recipes/tuna.txt --cycles 3
-    cycle 1: PASSED by A C D in round 93, held 55 of 55; B was two-faced
+    cycle 1: PASSED by A C D in round 94, held 55 of 55; B was two-faced
     cycle 2: PASSED by A C D in round 94, held 55 of 55; B was lying hot
-    cycle 3: PASSED by A C D in round 93, held 55 of 55; B was a round late
+    cycle 3: PASSED by A C D in round 94, held 55 of 55; B was a round late
     3 passed, 0 flagged
 
     $ tmp/cook recipes/tuna.txt --faulty C --fault two-faced --outage 30-50
-    cycle 1: FLAGGED (too little hold time) by A B D in round 83, held 47 of 55; C was two-faced
+    cycle 1: FLAGGED (too little hold time) by A B D in round 84, held 48 of 55; C was two-faced
 
 | Option | What it does |
 |-|-|
