@@ -32,5 +32,6 @@
   them is accepted, and its batches are flagged.
 - A seed gives the same sensor noise whichever fault is chosen.
 - A recipe whose hold is longer than its limit, or that doesn't cool below its heating temperature,
-  is refused. So is a repeated option, apart from `--outage`.
+  is refused. So is a repeated option that takes a value, apart from `--outage`. Repeating `--trace`
+  or `--healthy` changes nothing.
 - `--explain` prints nothing for a round that the cycle doesn't reach.

@@ -40,6 +40,46 @@ test "a flagged cycle says why" with scenarios {
   })
 }
 
+test "a short hold and a slow cooling each have their own reason" with scenarios {
+  with_tool(() => {
+    // The hold starts at 117.7 degrees. Losing 0.5 a round, it stays hot enough for three rounds.
+    expect run_command("tuna --healthy --noise 0 --outage 19-99") == printed([
+      "cycle 1: FLAGGED (too little hold time) by A B C D in round 84, held 3 of 55; no fault",
+    ])
+
+    write_file("icy", tuna.replace("40.0", "10.0"))
+    expect run_command("icy --healthy --noise 0") == printed([
+      "cycle 1: FLAGGED (cooled too slowly) by A B C D in round 104, held 55 of 55; no fault",
+    ])
+  })
+}
+
+test "the summary counts a mix of verdicts" with scenarios {
+  with_tool(() => {
+    lines = run_command("tuna --cycles 20 --noise 8").stdout.lines()
+    passed = lines.count(line => line.contains("PASSED"))
+    expect 0 < passed < 20 and lines.size == 21
+    expect lines[20] == "{passed} passed, {lines.count(line => line.contains("FLAGGED"))} flagged"
+  })
+}
+
+test "each controller and fault that's chosen is the one that's named" with scenarios {
+  with_tool(() => {
+    for (arguments, honest, blame) in [
+      ("--faulty A --fault silent", "B C D", "A was silent"),
+      ("--faulty B --fault lossy", "A C D", "B was losing messages"),
+      ("--faulty C --fault late", "A B D", "C was a round late"),
+      ("--faulty D --fault hot", "A B C", "D was lying hot"),
+      ("--faulty b --fault cold", "A C D", "B was lying cold"),
+      ("--faulty c --fault two-faced", "A B D", "C was two-faced"),
+      ("--faulty d --fault babbling", "A B C", "D was babbling"),
+    ] {
+      expect run_command("tuna --noise 0 {arguments}")
+        == printed(["cycle 1: PASSED by {honest} in round 94, held 55 of 55; {blame}"])
+    }
+  })
+}
+
 test "a seed repeats its run, and more cycles only add to it" with scenarios {
   with_tool(() => {
     three = run_command("tuna --seed 7 --cycles 3").stdout
@@ -74,10 +114,34 @@ test "a bad option is refused" with scenarios {
       ("--faulty A --faulty B", "--faulty was given twice"),
       ("--outage 9-8", "--outage must be a first and a last round, such as 30-37"),
       ("--outage 0-8", "--outage must be a first and a last round, such as 30-37"),
+      ("--outage 8", "--outage must be a first and a last round, such as 30-37"),
+      ("--noise 100.1", "--noise must be 0 to 100"),
+      ("--explain 0", "--explain must be at least 1"),
+      ("--healthy --faulty A", "--healthy can't go with --faulty or --fault"),
       ("--healthy --fault hot", "--healthy can't go with --faulty or --fault"),
     ] {
       expect run_command("tuna {arguments}") == refused("{message} (see --help)")
     }
+  })
+}
+
+test "an option with a value can't be repeated, but a flag can" with scenarios {
+  with_tool(() => {
+    for option in ["--cycles 2", "--seed 2", "--fault hot", "--noise 1", "--explain 2"] {
+      expect run_command("tuna {option} {option}")
+        == refused("{option.cut(' ').0} was given twice (see --help)")
+    }
+
+    once = run_command("tuna --trace --healthy")
+    expect once.exit_code == 0
+    expect run_command("tuna --trace --trace --healthy --healthy") == once
+  })
+}
+
+test "the defaults are one cycle, seed 1 and half a degree of noise" with scenarios {
+  with_tool(() => {
+    expect run_command("tuna --trace")
+      == run_command("tuna --trace --cycles 1 --seed 1 --noise 0.5")
   })
 }
 
@@ -159,5 +223,13 @@ test "late messages are shown as missing" with scenarios {
     lines = run_command("tuna --explain 2 --noise 0 --faulty B --fault late").stdout.lines()
     expect lines[3] == "  heard      31.5      -   31.5   31.5"
     expect lines[4] == "  B relays      .      .      -      -"
+  })
+}
+
+test "a round that the cycle doesn't reach isn't explained" with scenarios {
+  with_tool(() => {
+    expect run_command("tuna --healthy --noise 0 --explain 94").stdout.contains("D in round 94:")
+    expect run_command("tuna --healthy --noise 0 --explain 95")
+      == printed(["cycle 1: PASSED by A B C D in round 94, held 55 of 55; no fault"])
   })
 }
