@@ -28,8 +28,8 @@
 - Controllers ask for steam while the median is less than 1.5 degrees above the recipe's temperature.
 - A controller with fewer than three entries in its list flags the batch. That can only happen to the
   faulty one, whose verdict isn't printed.
-- Each cycle starts at 20 degrees. The steam is at 135 and the water at 15, so a recipe that's beyond
-  them is accepted, and its batches are flagged.
+- Each cycle starts at 20 degrees. The steam is at 135 and the water at 15. A recipe that's beyond
+  them is accepted, and its batches are flagged unless the sensors' noise makes up the difference.
 - A seed gives the same sensor noise whichever fault is chosen.
 - A recipe whose hold is longer than its limit, or that doesn't cool below its heating temperature,
   is refused. So is a repeated option that takes a value, apart from `--outage`. Repeating `--trace`

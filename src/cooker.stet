@@ -26,6 +26,10 @@ pub fn Cooker.temperature(self) -> Temperature {
 
 // Each sensor has its own error, which is drawn again in every round.
 pub fn Cooker.sense(self, noise: Noise, edit rng: Rng) -> [Temperature; 4] {
+  claim every id in 0..4 {
+    @temperature() - noise <= result[id] <= @temperature() + noise
+  }
+
   per_controller(_ => @temperature() + Temperature.units(rng.between(-noise.units, noise.units)))
 }
 

@@ -38,6 +38,20 @@ test "a recipe that's beyond the cooker is flagged at its limit" {
     == (:flagged(:cooled_too_slowly), 104, 55)
 }
 
+test "noisy sensors can pass a recipe that's just beyond the cooker" {
+  recipe = Recipe {
+    heat_to: 135.2,
+    heat_limit: 300,
+    hold_for: 2,
+    hold_limit: 300,
+    cool_to: 14.8,
+    cool_limit: 300,
+  }
+
+  expect ending(Setup { ..healthy, recipe, noise: 0.5 }).0 == :passed
+  expect ending(Setup { ..healthy, recipe, noise: 0.1 }).0 == :flagged(:heated_too_slowly)
+}
+
 test "an outage includes its first and last rounds" {
   outages = [Outage { first: 6, last: 6 }, Outage { first: 2, last: 3 }]
   expect [1, 2, 3, 4, 5, 6, 7].filter(round => is_boiler_up(outages, round)) == [1, 4, 5, 7]
