@@ -105,6 +105,9 @@ pub fn Cluster.run_round(edit self, sensed: [Temperature; 4], attack: Attack) ->
 
 // The valves are wired to open only on three votes.
 fn tally(votes: [Valves?; 4]) -> Valves {
+  claim (result == :steam) == (how_many(id => votes[id] == :steam) >= 3)
+  claim (result == :water) == (how_many(id => votes[id] == :water) >= 3)
+
   if votes.count(vote => vote == :steam) >= 3 { return :steam }
   if votes.count(vote => vote == :water) >= 3 { :water } else { :shut }
 }

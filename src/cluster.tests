@@ -54,6 +54,15 @@ test "the faulty controller's vote can't work the valves" {
   expect cluster.run_round([125.0; 4], attack) == :shut
 }
 
+test "a valve opens on three votes, and not on two" {
+  open: Valves = each(:steam, :water)
+  other: Valves? = each(none, :shut, if open == :steam { :water } else { :steam })
+  expect tally([open, open, open, open]) == open
+  expect tally([open, other, open, open]) == open
+  expect tally([open, other, none, open]) == :shut
+  expect tally([open, other, other, open]) == :shut
+}
+
 test "the honest controllers stay in step under any attack" (
   recipe: Recipe,
   faulty: Id?,

@@ -120,6 +120,15 @@ pub fn Cook.valves(self, median: Temperature?) -> Valves {
   // Water never spoils a batch that's still cooking.
   claim if result == :water { @held == @recipe.hold_for }
 
+  // Once there's a verdict the valves are shut, even on a flagged batch that's still hot.
+  claim if @verdict is not none { result == :shut }
+
+  // Until then, cooling gets water. The other stages get steam while the median is less than 1.5
+  // degrees above the recipe's temperature.
+  claim (result == :water) == (@verdict is none and @stage == :cooling)
+  spec is_low = median is some(agreed) and agreed < @recipe.heat_to + 1.5
+  claim (result == :steam) == (@verdict is none and @stage != :cooling and is_low)
+
   if @verdict is not none { return :shut }
   if @stage == :cooling { return :water }
   temperature = median else return :shut

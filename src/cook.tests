@@ -49,6 +49,15 @@ test "the valves follow the stage" {
   expect cooked([20.0, 20.0]).valves(20.0) == :shut
 }
 
+test "the valves are shut after each kind of verdict" {
+  median: Temperature = each(20.0, 130.0)
+  expect cooked([116.0, 116.0, 116.0, 40.0]).valves(median) == :shut
+  expect cooked([20.0, 20.0]).valves(median) == :shut
+  expect cooked([116.0, 20.0, 20.0, 20.0]).valves(median) == :shut
+  expect cooked([116.0, 116.0, 116.0, 90.0, 90.0]).valves(median) == :shut
+  expect cooked([116.0, none]).valves(median) == :shut
+}
+
 test "the hottest possible recipe just asks for steam" {
   recipe = Recipe { ..short, heat_to: Temperature.units(Int.max_value()) }
   expect Cook(recipe).valves(20.0) == :steam
