@@ -31,6 +31,9 @@ pub type Cluster {
     }
   }
 
+  // A faulty controller can't get a batch flagged by withholding readings.
+  claim @controllers[first_honest(@faulty)].cook.verdict != :flagged(:too_few_readings)
+
   // A liar can't earn hold time that the honest sensors don't support.
   claim @controllers[first_honest(@faulty)].cook.held <= @hot_rounds
   claim @hot_rounds <= @controllers[first_honest(@faulty)].round
@@ -52,7 +55,11 @@ pub fn Cluster.new(recipe: Recipe, faulty: Id?) -> Cluster {
 }
 
 // An honest controller, which can speak for them all.
-pub fn Cluster.witness(self) -> Controller { @controllers[first_honest(@faulty)] }
+pub fn Cluster.witness(self) -> Controller {
+  claim @faulty != result.id and result == @controllers[result.id]
+
+  @controllers[first_honest(@faulty)]
+}
 
 // Runs one round on these sensor readings, and returns what the valves do.
 pub fn Cluster.run_round(edit self, sensed: [Temperature; 4], attack: Attack) -> Valves {

@@ -52,7 +52,12 @@ table overrun(stage: Stage) -> Flag {
   :cooling => :cooled_too_slowly
 }
 
-pub fn Cook.new(recipe: Recipe) -> Cook { Cook { recipe } }
+pub fn Cook.new(recipe: Recipe) -> Cook {
+  claim result.recipe == recipe and result.rounds == 0
+  claim result.stage == :heating and result.verdict is none
+
+  Cook { recipe }
+}
 
 // Returns the state after one more round. A verdict is final, and later rounds change nothing.
 pub fn Cook.after(self, median: Temperature?) -> Cook {
@@ -81,6 +86,16 @@ pub fn Cook.after(self, median: Temperature?) -> Cook {
       :heating => @recipe.heat_limit
       :holding => @recipe.hold_limit
       :cooling => @recipe.cool_limit
+    }
+  }
+
+  // A flag names the stage that fell short, unless there was no median to go by.
+  claim if @verdict is none and median is none { result.verdict == :flagged(:too_few_readings) }
+  claim if @verdict is none and median is not none and result.verdict is some(:flagged(flag)) {
+    flag == match @stage {
+      :heating => :heated_too_slowly
+      :holding => :held_too_little
+      :cooling => :cooled_too_slowly
     }
   }
 
