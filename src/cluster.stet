@@ -23,6 +23,9 @@ pub type Cluster {
 }
   claim every id in 0..4 { @controllers[id].id == id }
 
+  // All four share the same deadlines.
+  claim every id in 0..4 { @controllers[id].round == @controllers[0].round }
+
   // The honest controllers have identical lists. They also have the same stage, hold time and
   // verdict after every round, so they pass or flag the batch in the same round.
   claim every id in 0..4 {
@@ -69,6 +72,26 @@ pub fn Cluster.run_round(edit self, sensed: [Temperature; 4], attack: Attack) ->
   claim every id in 0..4 {
     every source in 0..4 {
       if @faulty != id and @faulty != source { @controllers[id].list[source] == sensed[source] }
+    }
+  }
+
+  // Each honest controller hears just what the attack tells it.
+  claim every id in 0..4 {
+    if @faulty is some(liar) and liar != id {
+      @controllers[id].heard[liar] == match attack.reports.outgoing[id] {
+        :delivered => some(sensed[liar])
+        :lost => none
+        :replaced(lie) => if lie.round == @controllers[id].round { some(lie.reading) } else { none }
+      }
+    }
+  }
+
+  // The faulty controller's entry is the value that two honest controllers heard from it, and is
+  // empty if no two heard the same.
+  claim if @faulty is some(liar) {
+    every told: Temperature {
+      (@witness().list[liar] == told)
+        == (how_many(id => id != liar and @controllers[id].heard[liar] == told) >= 2)
     }
   }
 

@@ -38,6 +38,28 @@ test "every way of telling each peer hot, cold or nothing leaves the lists ident
   }
 }
 
+test "the faulty controller's entry needs two honest controllers to have heard the same" {
+  cases: [([Temperature?; 3], Temperature?); 6] = [
+    ([130.0, 130.0, 130.0], 130.0),
+    ([20.0, 130.0, 130.0], 130.0),
+    ([130.0, none, 130.0], 130.0),
+    ([130.0, none, none], none),
+    ([130.0, 20.0, none], none),
+    ([130.0, 20.0, 999.0], none),
+  ]
+  for (told, entry) in cases {
+    // It also vouches for itself in its relays, which mustn't count.
+    attack = Attack {
+      reports: Interference { outgoing: per_controller(peer => report_fate(told[peer % 3])) },
+      relays: Interference { outgoing: [:replaced(Relay { round: 1, heard: [130.0; 4] }); 4] },
+    }
+
+    var cluster = Cluster(tuna, 3)
+    _ = cluster.run_round(sensed, attack)
+    expect honest(cluster).all(controller => controller.list[3] == entry)
+  }
+}
+
 test "a liar and one warm sensor earn no hold time" {
   var cluster = Cluster(tuna, 3)
   _ = cluster.run_round([116.0; 4], Attack {})

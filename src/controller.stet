@@ -33,6 +33,11 @@ pub fn Controller.report(edit self, reading: Temperature) -> Report {
 
 // Runs at the deadline for reports, and returns the relay to send to every peer.
 pub fn Controller.relay(edit self, inbox: [Report?; 4]) -> Relay {
+  // A report from another round is ignored.
+  claim every peer in 0..4 {
+    if peer != @id and inbox[peer]?.round != @round { result.heard[peer] is none }
+  }
+
   @heard = per_controller(peer => {
     if peer == @id { return @heard[peer] }
     if inbox[peer] is some(report) and report.round == @round { report.reading } else { none }
@@ -43,6 +48,11 @@ pub fn Controller.relay(edit self, inbox: [Report?; 4]) -> Relay {
 
 // Runs at the deadline for relays, and returns this controller's vote on the valves.
 pub fn Controller.decide(edit self, inbox: [Relay?; 4]) -> Valves {
+  // A relay from another round is ignored.
+  claim every peer in 0..4 {
+    if inbox[peer]?.round != @round { @relays[peer] == no_readings }
+  }
+
   @relays = per_controller(peer => {
     if inbox[peer] is some(relay) and relay.round == @round { relay.heard } else { no_readings }
   })
