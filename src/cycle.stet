@@ -1,10 +1,10 @@
 // One cooking cycle: the sensors feed the controllers, whose votes work the cooker's valves.
 import random { Rng }
 import ./cluster { Attack, Cluster }
-import ./cook { Valves, Verdict }
+import ./cook { Cook, Valves, Verdict }
 import ./cooker { Cooker, Noise }
 import ./fault { Fault, Situation }
-import ./readings { Id, Temperature }
+import ./readings { Id, Temperature, how_many, median }
 import ./recipe { Recipe, Rounds }
 
 // The faulty controller, and what's wrong with it.
@@ -36,9 +36,19 @@ pub data Outcome { verdict: Verdict, round: Int, held: Int }
 pub data Round {
   number: Int,
   actual: Temperature,
+  sensed: [Temperature; 4],
   cluster: Cluster,
   valves: Valves,
   has_steam: Bool,
+}
+
+// The honest controllers' median, and their progress at the end of the round.
+spec fn Round.agreed(self) -> Temperature? { median(@cluster.witness().list) }
+spec fn Round.cook(self) -> Cook { @cluster.witness().cook }
+
+// Whether the round's agreed median met the recipe's temperature.
+spec fn Round.is_hot(self, recipe: Recipe) -> Bool {
+  @agreed() is some(degrees) and degrees >= recipe.heat_to
 }
 
 pub type Cycle {
@@ -95,6 +105,42 @@ pub fn Cycle.run_round(edit self) -> Round {
   require @outcome() is none
   claim terminates
   claim @setup == old @setup and @rounds() == (old self).rounds() + 1
+  claim result.number == @rounds() and result.cluster == @cluster
+
+  // The sensors are read once, as the round starts.
+  claim Cooker.sense.calls.size == 1 and Cooker.sense returned result.sensed
+  claim result.actual == (old self).cooker.temperature()
+
+  // Every honest controller's list has what each honest sensor gave in this round.
+  spec faulty = (old self).setup.culprit?.id
+  claim every id in 0..4 {
+    every source in 0..4 {
+      if faulty != id and faulty != source {
+        @cluster.controllers[id].list[source] == result.sensed[source]
+      }
+    }
+  }
+
+  // Its median lies among those readings, and so is within the noise of the real temperature.
+  claim result.agreed() is some(degrees)
+    and how_many(id => faulty != id and result.sensed[id] >= degrees) >= 2
+    and how_many(id => faulty != id and result.sensed[id] <= degrees) >= 1
+    and result.actual - @setup.noise <= degrees <= result.actual + @setup.noise
+
+  // That median alone moves the recipe on, earns hold time and sets the valves.
+  spec earlier = (old self).cluster.witness().cook
+  claim result.cook() == earlier.after(result.agreed())
+  claim result.cook().held
+    == earlier.held + Int(earlier.stage == :holding and result.is_hot(@setup.recipe))
+  claim result.valves == result.cook().valves(result.agreed())
+  claim if result.cook().verdict is not none { result.valves == :shut }
+
+  // The cooker gets those valves, and has steam unless an outage covers this round.
+  claim Cooker.advance.calls.size == 1
+  claim Cooker.advance(_, result.valves, result.has_steam) called
+  claim result.has_steam == every outage in @setup.outages {
+    result.number < outage.first or result.number > outage.last
+  }
 
   number = @rounds() + 1
   actual = @cooker.temperature()
@@ -110,7 +156,7 @@ pub fn Cycle.run_round(edit self) -> Round {
   has_steam = is_boiler_up(@setup.outages, number)
   @cooker.advance(valves, has_steam)
   @sensed_before = sensed
-  Round { number, actual, cluster: @cluster, valves, has_steam }
+  Round { number, actual, sensed, cluster: @cluster, valves, has_steam }
 }
 
 fn is_boiler_up(outages: [Outage], round: Int) -> Bool {

@@ -69,3 +69,20 @@ test "hold time is earned only while the cooker is really hot, to within the noi
     held = round.cluster.witness().cook.held
   })
 }
+
+fn watched(setup: Setup, seed: Int) -> List<Round> {
+  var rng = random.new(seed), rounds = List<Round>()
+  _ = run(setup, edit rng, round => rounds.push(round))
+  rounds
+}
+
+test "each round's sensor errors are the same for every fault" (culprit: Culprit, seed: Int) {
+  plain = watched(Setup { ..healthy, noise: 0.5 }, seed)
+  faulty = watched(Setup { ..healthy, culprit, noise: 0.5 }, seed)
+
+  // A fault may move the median, and so the cooker and the last round, but no cycle is this short.
+  for at in 0..80 {
+    expect faulty[at].sensed.map(reading => reading - faulty[at].actual)
+      == plain[at].sensed.map(reading => reading - plain[at].actual)
+  }
+}
