@@ -165,11 +165,72 @@ fn is_boiler_up(outages: [Outage], round: Int) -> Bool {
 
 // Runs rounds until there's a verdict, and shows each one to `watch`.
 pub fn run(setup: Setup, edit rng: Rng, watch: fn(Round)) -> Outcome {
+  // It never runs more rounds than the sum of the recipe's limits, and reports how many it ran.
+  claim Cycle.run_round.calls.size <= longest_cycle(setup.recipe)
+  claim result.round == Cycle.run_round.calls.size
+
+  // No honest controller has a verdict before the last round.
+  claim before Cycle.run_round(now) {
+    every id in 0..4 {
+      if setup.culprit?.id != id { now.cluster.controllers[id].cook.verdict is none }
+    }
+  }
+
+  // They all have this one after it, and the valves are shut.
+  claim last Cycle.run_round returned final and every id in 0..4 {
+    if setup.culprit?.id != id {
+      cook = final.cluster.controllers[id].cook
+      cook.verdict == result.verdict and cook.rounds == result.round and cook.held == result.held
+    }
+  }
+
+  claim last Cycle.run_round returned final and final.valves == :shut
+
+  // A pass has all of its hold time, and each round of that had a hot enough median.
   claim if result.verdict == :passed { result.held == setup.recipe.hold_for }
+  claim result.held <= rounds_agreed_hot(setup.recipe)
+
+  // No undercooked batch passes, whatever the controllers believe.
+  claim if result.verdict == :passed { rounds_really_hot(setup) >= setup.recipe.hold_for }
 
   var cycle = Cycle(setup, edit rng)
   loop {
+    invariant cycle.setup == setup and cycle.rounds() == Cycle.run_round.calls.size
+    invariant if cycle.outcome() is not none {
+      last Cycle.run_round returned final
+        and final.valves == :shut
+        and final.cluster == cycle.cluster
+    }
+
+    invariant cycle.cluster.witness().cook.held <= rounds_agreed_hot(setup.recipe)
+    invariant cycle.cluster.witness().cook.held <= rounds_really_hot(setup)
+    decreases longest_cycle(setup.recipe) - cycle.rounds()
+
     if cycle.outcome() is some(outcome) { return outcome }
     watch(cycle.run_round())
   }
+}
+
+// `run` can't claim to terminate, since main's `watch` prints, and a print waits for as long as
+// nobody reads it. This shows that nothing else can keep it from ending.
+pub fn run_unwatched(setup: Setup, edit rng: Rng) -> Outcome {
+  claim terminates
+
+  run(setup, edit rng, _ => {})
+}
+
+spec fn longest_cycle(recipe: Recipe) -> Int {
+  recipe.heat_limit + recipe.hold_limit + recipe.cool_limit
+}
+
+// The rounds run so far whose median met the recipe's temperature.
+spec fn rounds_agreed_hot(recipe: Recipe) -> Int {
+  Cycle.run_round.calls.count(call => call.result is some(round) and round.is_hot(recipe))
+}
+
+// The rounds run so far in which the cooker itself met that temperature, to within the noise.
+spec fn rounds_really_hot(setup: Setup) -> Int {
+  Cycle.run_round.calls.count(call => {
+    call.result is some(round) and round.actual + setup.noise >= setup.recipe.heat_to
+  })
 }

@@ -4,7 +4,7 @@ const healthy = Setup { recipe: tuna, culprit: none, noise: 0.0 }
 
 fn ending(setup: Setup, seed: Int = 1) -> (Verdict, Int, Int) {
   var rng = random.new(seed)
-  outcome = run(setup, edit rng, _ => {})
+  outcome = run_unwatched(setup, edit rng)
   (outcome.verdict, outcome.round, outcome.held)
 }
 
@@ -85,4 +85,21 @@ test "each round's sensor errors are the same for every fault" (culprit: Culprit
     expect faulty[at].sensed.map(reading => reading - faulty[at].actual)
       == plain[at].sensed.map(reading => reading - plain[at].actual)
   }
+}
+
+test "each round is shown once and in order, and the last has the verdict" (
+  culprit: Culprit?,
+  noise: Noise,
+  seed: Int,
+) {
+  setup = Setup { ..healthy, culprit, noise }
+  rounds = watched(setup, seed)
+  (verdict, last_round, _) = ending(setup, seed)
+  expect rounds.size == last_round
+  for at, round in rounds {
+    expect round.number == at + 1
+    expect round.cluster.witness().cook.verdict == if at + 1 == last_round { verdict } else { none }
+  }
+
+  expect rounds.last()?.valves == :shut
 }
