@@ -12,6 +12,16 @@ import ./options { Options }
 import ./recipe { InvalidRecipe, Recipe }
 
 fn run_cycles(options: Options, chosen: Recipe) {
+  // Each cycle is cooked to the chosen recipe, and its line is made from its own outcome.
+  claim cycle.run.calls.size == options.cycles
+  claim before cycle.run(setup) { setup.recipe == chosen and setup.noise == options.noise }
+  claim before display.outcome_line(number, setup, outcome) {
+    number == cycle.run.calls.size
+      and last cycle.run(cooked) returned ending
+      and cooked == setup
+      and ending == outcome
+  }
+
   var passed = 0
   for number in 1..=options.cycles {
     var rng = random.stream(options.seed, number)

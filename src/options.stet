@@ -49,6 +49,13 @@ pub Options is cli.Cli {
 }
 
 pub fn Options.setup(self, recipe: Recipe, edit rng: Rng) -> Setup {
+  claim result.recipe == recipe and result.noise == @noise and result.outages == @outages
+
+  // There's a faulty controller unless the user said not, and it's the one that they chose.
+  claim (result.culprit is none) == @healthy
+  claim if @faulty is some(letter) { result.culprit?.id == letter.id }
+  claim if @fault is some(fault) { result.culprit?.fault == fault }
+
   // Both are drawn even if they aren't needed, so that a seed's noise is the same for every fault.
   drawn_id = rng.below(4)
   drawn_fault = Fault.all[rng.below(Fault.all.size)]
