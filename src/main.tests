@@ -233,3 +233,41 @@ test "a round that the cycle doesn't reach isn't explained" with scenarios {
       == printed(["cycle 1: PASSED by A B C D in round 94, held 55 of 55; no fault"])
   })
 }
+
+const readme: [u8] = embed "../README.md"
+const example_recipe: [u8] = embed "../recipes/tuna.txt"
+
+// The README's indented paragraphs, without their indentation.
+fn readme_samples() -> List<Text> {
+  text = readme.utf8() else panic("the README is UTF-8")
+  var samples = List<Text>()
+  for paragraph in text.split_text("\n\n") {
+    if paragraph.starts_with("    ") {
+      samples.push(paragraph.lines().map(line => line.trim_prefix("    ")).join("\n") + "\n")
+    }
+  }
+
+  samples
+}
+
+test "the README's commands print what it shows" with scenarios {
+  scenarios.run(main, autostart: false, files: [("recipes/tuna.txt", example_recipe)], () => {
+    sessions = readme_samples()
+      .filter_map(sample => sample.strip_prefix("$ tmp/cook ").map(rest => Text(rest)))
+
+    // An example that's written in some other way mustn't be skipped.
+    expect sessions.size >= 2 and sessions.size == readme.utf8_lossy().count("$ ")
+    for session in sessions {
+      (arguments, output) = session.cut('\n')
+      expect run_command(arguments) == CommandResult { stdout: output else "" }
+    }
+  })
+}
+
+test "the README's recipe is the example recipe" {
+  [shown] = readme_samples().filter(sample => sample.starts_with("heat")) else {
+    panic("the README shows one recipe")
+  }
+
+  expect recipe.parse(shown) == recipe.parse(example_recipe.utf8_lossy())
+}
