@@ -105,6 +105,27 @@ test "a bad recipe is refused" with scenarios {
   })
 }
 
+test "each mistake in a recipe has its own message" with scenarios {
+  with_tool(() => {
+    for (right, wrong, message) in [
+      ("heat", "warm", "1: expected `heat to DEGREES within N rounds`"),
+      ("hold", "wait", "2: expected `hold for N rounds within N rounds`"),
+      ("cool", "chill", "3: expected `cool to DEGREES within N rounds`"),
+      ("cool", "cool to 50 within 9 rounds\ncool", "4: nothing may follow the cooling step"),
+      (
+        "116.0",
+        "hot",
+        "1: a temperature is a number with at most one decimal place, such as 116.5",
+      ),
+      ("55", "0", "2: a number of rounds is a whole number from 1 to 2^63 - 1"),
+      ("40.0", "116.0", "3: the cooling temperature has to be below the heating temperature"),
+    ] {
+      write_file("bad", tuna.replace(right, wrong))
+      expect run_command("bad") == refused("recipe line {message}")
+    }
+  })
+}
+
 test "a bad option is refused" with scenarios {
   with_tool(() => {
     for (arguments, message) in [
