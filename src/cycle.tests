@@ -103,3 +103,26 @@ test "each round is shown once and in order, and the last has the verdict" (
 
   expect rounds.last()?.valves == :shut
 }
+
+test "the faulty controller exaggerates its own sensor's reading" {
+  id: Id = each(0..4)
+  for round in watched(Setup { ..healthy, culprit: Culprit { id, fault: :hot }, noise: 0.5 }, 1) {
+    expect round.cluster.witness().list[id] == round.sensed[id] + 30.0
+  }
+}
+
+test "a seed changes the fault's choices, and not just the noise" {
+  setup = Setup { ..healthy, culprit: Culprit { id: 3, fault: :two_faced } }
+  expect watched(setup, 1).map(round => round.cluster.witness().list)
+    != watched(setup, 2).map(round => round.cluster.witness().list)
+}
+
+// Its peers ignore these messages, so nothing that's printed would show a mistake in them.
+test "a late controller is given the readings of the round before" {
+  var rng = random.new(1), cycle = Cycle(Setup { ..healthy, noise: 0.5 }, edit rng)
+  expect cycle.sensed_before is none
+  for _ in 0..3 {
+    round = cycle.run_round()
+    expect cycle.sensed_before == round.sensed
+  }
+}
