@@ -100,9 +100,12 @@ pub fn Cluster.run_round(edit self, sensed: [Temperature; 4], attack: Attack) ->
     and how_many(id => @faulty != id and sensed[id] >= agreed) >= 2
     and how_many(id => @faulty != id and sensed[id] <= agreed) >= 1
 
-  // That median drives the recipe, and the valves do what the honest controllers ask.
+  // That median drives the recipe.
   claim @witness().cook == (old self).witness().cook.after(median(@witness().list))
-  claim result == @witness().cook.valves(median(@witness().list))
+
+  // The valves do what the honest controllers ask. Taking each choice of faulty controller in turn,
+  // with 4 for none, keeps this proof well within the search's limit.
+  claim result == @witness().cook.valves(median(@witness().list)) by { cases @faulty else 4 }
 
   var nodes = @controllers
   reports = [

@@ -35,8 +35,10 @@ pub fn Controller.report(edit self, reading: Temperature) -> Report {
 pub fn Controller.relay(edit self, inbox: [Report?; 4]) -> Relay {
   // A report from another round is ignored.
   claim every peer in 0..4 {
-    if peer != @id and inbox[peer]?.round != @round { result.heard[peer] is none }
+    if peer != @id and inbox[peer]?.round != @round { @heard[peer] is none }
   }
+
+  claim result.heard == @heard
 
   @heard = per_controller(peer => {
     if peer == @id { return @heard[peer] }
@@ -52,6 +54,8 @@ pub fn Controller.decide(edit self, inbox: [Relay?; 4]) -> Valves {
   claim every peer in 0..4 {
     if inbox[peer]?.round != @round { @relays[peer] == no_readings }
   }
+
+  claim @heard == old @heard and @list == common_list(@id, @heard, @relays)
 
   @relays = per_controller(peer => {
     if inbox[peer] is some(relay) and relay.round == @round { relay.heard } else { no_readings }

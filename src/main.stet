@@ -14,7 +14,13 @@ import ./recipe { InvalidRecipe, Recipe }
 fn run_cycles(options: Options, chosen: Recipe) {
   // Each cycle is cooked to the chosen recipe, and its line is made from its own outcome.
   claim cycle.run.calls.size == options.cycles
-  claim before cycle.run(setup) { setup.recipe == chosen and setup.noise == options.noise }
+  claim before cycle.run(setup) {
+    setup.recipe == chosen
+      and last Options.setup(given) returned made
+      and given == options
+      and made == setup
+  }
+
   claim before display.outcome_line(number, setup, outcome) {
     number == cycle.run.calls.size
       and last cycle.run(cooked) returned ending
@@ -40,6 +46,10 @@ fn run_cycles(options: Options, chosen: Recipe) {
 }
 
 fn main() -> u8 {
+  claim before run_cycles(options, chosen) {
+    cli.read<Options> returned options and recipe.parse returned chosen
+  }
+
   // Repeats are refused, so that `--faulty A --faulty B` can't seem to make two controllers faulty.
   options = cli.read<Options>("cook", reject_repeats: true) catch e { return cli.report(e) }
   text = io.read_text(options.recipe.path()) catch e { return io.report(2, "cook: {e}") }
