@@ -57,25 +57,58 @@ The batch is flagged if a stage isn't done within its rounds. So this hold needs
 median of 116.0 or more, and can afford 10 below that. NOTES.md has the finer points.
 
 ## What's proved
-These hold for every recipe, any sensor readings, and anything that one faulty controller sends or
-fails to send, not just for the faults above.
+**In any round,** for every recipe, any sensor readings, and anything that one faulty controller
+sends or fails to send, not just for the faults above:
 - The network never loses or changes a message between two honest controllers (src/network.stet).
-- After each round, the honest controllers' lists are identical, and have each honest controller's
-  true reading in its place (src/cluster.stet).
-- The median lies between the lowest and highest honest readings, and the valves do what the honest
-  controllers ask (src/cluster.stet).
+- A controller ignores a report or a relay from another round (src/controller.stet).
+- The honest controllers' lists are identical, and have each honest controller's true reading in its
+  place. They agree on the stage, the hold time and the verdict too (src/cluster.stet).
+- The faulty controller's entry is the value that two honest controllers heard from it, and is empty
+  if no two heard the same (src/cluster.stet).
+- The honest controllers always have a median, so none flags a batch for too few readings. It lies
+  between the lowest and highest honest readings (src/cluster.stet).
 - Hold time counts just those rounds of the hold whose median meets the recipe's temperature
   (src/cook.stet). It never exceeds the number of rounds in which two honest sensors met that
   temperature (src/cluster.stet).
-- A batch passes only with all of its hold time and a cool enough median. It's flagged only when a
-  stage has used all of its rounds (src/cook.stet).
-- All honest controllers reach the same verdict in the same round, and no later than the sum of the
-  recipe's limits (src/cycle.stet).
+- A batch passes only with all of its hold time and a cool enough median. An honest controller
+  flags it only when a stage has used all of its rounds, and gives that stage as the reason
+  (src/cook.stet).
+- A valve opens on three votes and no fewer, and does what the honest controllers ask
+  (src/cluster.stet). They ask for water while cooling, for steam before that while the median is
+  less than 1.5 degrees above the recipe's temperature, and for neither once there's a verdict
+  (src/cook.stet).
+
+**In a simulated cycle,** for every recipe, seed, noise, outage and fault (src/cycle.stet):
+- Each round's lists have the readings that the honest sensors gave in that round. The hold time and
+  the valves follow from their median, and those are the valves that the cooker gets.
+- Each sensor is within the noise of the cooker's temperature (src/cooker.stet). So no batch passes
+  unless the cooker met the recipe's temperature, to within the noise, for as many rounds as the hold
+  needs.
+- The verdict, round and hold time that a cycle returns are those of every honest controller. None of
+  them had a verdict in an earlier round, and the cycle stops with the valves shut.
+- A cycle runs no more rounds than the sum of the recipe's limits. It always ends, leaving aside
+  the code that prints `--trace` and `--explain`, which may wait for its output to be read.
+
+**The command** runs as many cycles as were asked for, each with the recipe that was read and the
+chosen noise, outages, faulty controller and fault. Each verdict's line is made from that cycle's own
+outcome (src/main.stet, src/options.stet).
+
+### Where the proofs stop
+They start once the recipe and the options have been read, and end before an outcome is turned into
+text. They assume that at most one controller is faulty, that the four share the same round
+deadlines, and that a controller knows which link a message came on. The cooker's temperature is
+whatever the toy model says.
+
+They don't rule out a panic. Arithmetic that the compiler can't prove safe, such as counting rounds,
+is checked at run time. So is that a cycle gets no round after its verdict, and that the cooker's
+temperature can be written as a reading.
 
 ## What's only tested
-Reading the recipe and the options, what's printed, the seven faults, the model of the cooker and
-its sensors, and the controllers' choice of when to ask for steam. Arithmetic and indexes that the
-compiler can't prove safe are checked at run time.
-
-The proofs assume that at most one controller is faulty, that the four share the same round
-deadlines, and that a controller knows which link a message came on.
+- Reading the recipe and the options, and the messages and exit codes for bad ones.
+- All that's printed: the verdicts' wording, the summary, the trace and the explanation.
+- What each of the seven faults sends, loses and votes for.
+- How the cooker heats and cools, and that an outage stops its steam.
+- That the sensors err both ways, each on its own, and that a seed repeats its run and gives the same
+  noise for every fault.
+- That a good batch passes under each fault.
+- The commands and the recipe on this page, which src/main.tests reads from it.
