@@ -28,6 +28,20 @@ fn run_cycles(options: Options, chosen: Recipe) {
       and ending == outcome
   }
 
+  // No cycle starts until every earlier verdict has been written out, so a kill can't lose one.
+  claim before cycle.run(_) {
+    io.write_stdout.calls.size == cycle.run.calls.size and io.write_stdout never failed
+  }
+
+  claim io.write_stdout.calls.size >= options.cycles
+  claim before io.write_stdout(written) {
+    if io.write_stdout.calls.size < options.cycles {
+      display.outcome_line.calls.size == io.write_stdout.calls.size + 1
+        and last display.outcome_line returned line
+        and written == line.bytes + ['\n']
+    }
+  }
+
   var passed = 0
   for number in 1..=options.cycles {
     var rng = random.stream(options.seed, number)
