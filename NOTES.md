@@ -35,3 +35,5 @@
   is refused. So is a repeated option that takes a value, apart from `--outage`. Repeating `--trace`
   or `--healthy` changes nothing.
 - `--explain` prints nothing for a round that the cycle doesn't reach.
+- In a file or a pipe, `--trace` is buffered until its cycle ends or the buffer fills. So a run that's
+  killed may lose the last trace lines of its unfinished cycle.

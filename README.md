@@ -43,7 +43,9 @@ Build it with `stet build -o tmp/cook`. Then:
 | `two-faced` | tells each peer a story that's hot, cold or true, and chooses again in each round |
 | `babbling` | sends random numbers, and loses some |
 
-It exits with 0 whatever the verdicts, and with 2 for a bad option or recipe.
+It exits with 0 whatever the verdicts, and with 2 for a bad option or recipe. Each verdict is written
+as its cycle ends. If it can't be, the run stops there, with 141 if the reader has gone away and
+otherwise with 101.
 
 ## Recipes
 A recipe has these three lines, in this order. Degrees are Celsius, with at most one decimal place.
@@ -90,12 +92,13 @@ sends or fails to send, not just for the faults above:
   the code that prints `--trace` and `--explain`, which may wait for its output to be read.
 
 **The command** runs as many cycles as were asked for, each with the recipe that was read and the
-chosen noise, outages, faulty controller and fault. Each verdict's line is made from that cycle's own
-outcome (src/main.stet, src/options.stet).
+chosen noise, outages, faulty controller and fault. It stops early only if a write fails. Each
+verdict's line is made from that cycle's own outcome, and is written out before the next cycle starts
+(src/main.stet, src/options.stet).
 
 ### Where the proofs stop
-They start once the recipe and the options have been read, and end before an outcome is turned into
-text. They assume that at most one controller is faulty, that the four share the same round
+They start once the recipe and the options have been read, and say nothing of how an outcome is
+worded. They assume that at most one controller is faulty, that the four share the same round
 deadlines, and that a controller knows which link a message came on. The cooker's temperature is
 whatever the toy model says.
 
@@ -106,6 +109,7 @@ temperature can be written as a reading.
 ## What's only tested
 - Reading the recipe and the options, and the messages and exit codes for bad ones.
 - All that's printed: the verdicts' wording, the summary, the trace and the explanation.
+- That an explanation is written out at once, and the exit codes for lost output.
 - What each of the seven faults sends, loses and votes for.
 - How the cooker heats and cools, and that an outage stops its steam.
 - That the sensors err both ways, each on its own, and that a seed repeats its run and gives the same

@@ -1,7 +1,7 @@
 // cook RECIPE [OPTIONS]
 //
-// Exits with 0 once the cycles have run, whatever their verdicts, and with 2 for a bad command line
-// or recipe.
+// Exits with 0 once the cycles have run, whatever their verdicts, with 2 for a bad command line or
+// recipe, with 101 if output was lost, and with 141 if its reader went away.
 import cli
 import io
 import random
@@ -13,7 +13,7 @@ import ./recipe { InvalidRecipe, Recipe }
 
 fn run_cycles(options: Options, chosen: Recipe) {
   // Each cycle is cooked to the chosen recipe, and its line is made from its own outcome.
-  claim cycle.run.calls.size == options.cycles
+  claim if succeeds { cycle.run.calls.size == options.cycles }
   claim before cycle.run(setup) {
     setup.recipe == chosen
       and last Options.setup(given) returned made
@@ -33,7 +33,7 @@ fn run_cycles(options: Options, chosen: Recipe) {
     io.write_stdout.calls.size == cycle.run.calls.size and io.write_stdout never failed
   }
 
-  claim io.write_stdout.calls.size >= options.cycles
+  claim if succeeds { io.write_stdout.calls.size >= options.cycles }
   claim before io.write_stdout(written) {
     if io.write_stdout.calls.size < options.cycles {
       display.outcome_line.calls.size == io.write_stdout.calls.size + 1
@@ -42,6 +42,9 @@ fn run_cycles(options: Options, chosen: Recipe) {
     }
   }
 
+  // It only stops early if it couldn't write.
+  claim fails == (io.write_stdout failed _)
+
   var passed = 0
   for number in 1..=options.cycles {
     var rng = random.stream(options.seed, number)
@@ -49,14 +52,19 @@ fn run_cycles(options: Options, chosen: Recipe) {
     if options.trace { Console.print(display.trace_heading()) }
     outcome = cycle.run(setup, edit rng, round => {
       if options.trace { Console.print(display.trace_line(round)) }
-      if options.explain == round.number { Console.print(display.explanation(round)) }
+      if options.explain == round.number {
+        Console.print(display.explanation(round))
+        _ = Stdout.flush()  // Any loss still makes the tool exit with 101.
+      }
     })
 
-    Console.print(display.outcome_line(number, setup, outcome))
+    io.write_stdout(display.outcome_line(number, setup, outcome) + "\n")
     if outcome.verdict == :passed { passed += 1 }
   }
 
-  if options.cycles > 1 { Console.print(display.summary(passed, options.cycles)) }
+  if options.cycles > 1 {
+    io.write_stdout(display.summary(passed, options.cycles) + "\n")
+  }
 }
 
 fn main() -> u8 {
@@ -71,6 +79,9 @@ fn main() -> u8 {
     return io.report(2, "cook: recipe line {line_number}: {system.unquoted_line(problem.message)}")
   }
 
-  run_cycles(options, chosen)
+  run_cycles(options, chosen) catch e {
+    return if e.reason is :closed { 141 } else { io.report(101, "cook: output was lost: {e}") }
+  }
+
   0
 }
