@@ -62,6 +62,8 @@ median of 116.0 or more, and can afford 10 below that. NOTES.md has the finer po
 **In any round,** for every recipe, any sensor readings, and anything that one faulty controller
 sends or fails to send, not just for the faults above:
 - The network never loses or changes a message between two honest controllers (src/network.stet).
+- The faulty controller's reports, relays and votes are lost or replaced just as the attack says, so
+  the rules below aren't met by sparing the others from it (src/cluster.stet).
 - A controller ignores a report or a relay from another round (src/controller.stet).
 - The honest controllers' lists are identical, and have each honest controller's true reading in its
   place. They agree on the stage, the hold time and the verdict too (src/cluster.stet).

@@ -45,6 +45,15 @@ spec fn in_step(a: Controller, b: Controller) -> Bool {
   a.round == b.round and a.list == b.list and a.cook == b.cook
 }
 
+// Whether what arrived is what the attack chose for that message.
+spec fn is_fate_of<T: Copy + Equal>(arrived: T?, fate: Fate<T>) -> Bool {
+  match fate {
+    :delivered => arrived is not none
+    :lost => arrived is none
+    :replaced(lie) => arrived == lie
+  }
+}
+
 fn first_honest(faulty: Id?) -> Id {
   claim faulty != result
 
@@ -84,6 +93,19 @@ pub fn Cluster.run_round(edit self, sensed: [Temperature; 4], attack: Attack) ->
         :replaced(lie) => if lie.round == @controllers[id].round { some(lie.reading) } else { none }
       }
     }
+  }
+
+  // The attack reaches the relays and the vote too. If it didn't, the other claims would only be
+  // about a liar that relays and votes honestly.
+  claim before Controller.decide(node, inbox) {
+    if (old @faulty) is some(liar) and liar != node.id {
+      is_fate_of(inbox[liar], attack.relays.outgoing[node.id])
+    }
+  }
+
+  claim last tally returned result
+  claim before tally(cast) {
+    if (old @faulty) is some(liar) { is_fate_of(cast[liar], attack.vote) }
   }
 
   // The faulty controller's entry is the value that two honest controllers heard from it, and is
