@@ -83,8 +83,9 @@ sends or fails to send, not just for the faults above:
   (src/cook.stet).
 
 **In a simulated cycle,** for every recipe, seed, noise, outage and fault (src/cycle.stet):
+- Every round's sensors are read with the chosen noise, and its attack is made by the chosen fault.
 - Each round's lists have the readings that the honest sensors gave in that round. The hold time and
-  the valves follow from their median, and those are the valves that the cooker gets.
+  the valves follow from their median. The cooker gets those valves, and nothing else changes it.
 - Each sensor is within the noise of the cooker's temperature (src/cooker.stet). So no batch passes
   unless the cooker met the recipe's temperature, to within the noise, for as many rounds as the hold
   needs.

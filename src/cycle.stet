@@ -51,6 +51,13 @@ spec fn Round.is_hot(self, recipe: Recipe) -> Bool {
   @agreed() is some(degrees) and degrees >= recipe.heat_to
 }
 
+// The cooker after this round, if nothing else touches it.
+spec fn advanced(cooker: Cooker, round: Round) -> Cooker {
+  var next = cooker
+  next.advance(round.valves, round.has_steam)
+  next
+}
+
 pub type Cycle {
   pub readonly setup: Setup,
   pub readonly cluster: Cluster,
@@ -107,9 +114,23 @@ pub fn Cycle.run_round(edit self) -> Round {
   claim @setup == old @setup and @rounds() == (old self).rounds() + 1
   claim result.number == @rounds() and result.cluster == @cluster
 
-  // The sensors are read once, as the round starts.
+  // The sensors are read once, as the round starts, with the chosen noise.
   claim Cooker.sense.calls.size == 1 and Cooker.sense returned result.sensed
   claim result.actual == (old self).cooker.temperature()
+  claim before Cooker.sense(_, noise) { noise == (old self).setup.noise }
+
+  // The controllers face the attack that the chosen fault makes in this round.
+  claim Cluster.run_round.calls.size == 1
+  claim before Cluster.run_round(_, readings, faced) {
+    if (old self).setup.culprit is some(culprit) {
+      last Fault.attack(kind, liar, seen) returned made
+        and made == faced
+        and kind == culprit.fault
+        and liar == culprit.id
+        and seen.round == (old self).rounds() + 1
+        and seen.sensed == readings
+    }
+  }
 
   // Every honest controller's list has what each honest sensor gave in this round.
   spec faulty = (old self).setup.culprit?.id
@@ -138,6 +159,7 @@ pub fn Cycle.run_round(edit self) -> Round {
   // The cooker gets those valves, and has steam unless an outage covers this round.
   claim Cooker.advance.calls.size == 1
   claim Cooker.advance(_, result.valves, result.has_steam) called
+  claim identical(@cooker, advanced((old self).cooker, result))
   claim result.has_steam == every outage in @setup.outages {
     result.number < outage.first or result.number > outage.last
   }
@@ -168,6 +190,9 @@ pub fn run(setup: Setup, edit rng: Rng, watch: fn(Round)) -> Outcome {
   // It never runs more rounds than the sum of the recipe's limits, and reports how many it ran.
   claim Cycle.run_round.calls.size <= longest_cycle(setup.recipe)
   claim result.round == Cycle.run_round.calls.size
+
+  // Every round has the setup that was asked for.
+  claim before Cycle.run_round(now) { now.setup == setup }
 
   // No honest controller has a verdict before the last round.
   claim before Cycle.run_round(now) {
