@@ -96,8 +96,8 @@ sends or fails to send, not just for the faults above:
 
 **The command** runs as many cycles as were asked for, each with the recipe that was read and the
 chosen noise, outages, faulty controller and fault. It stops early only if a write fails. Each
-verdict's line is made from that cycle's own outcome, and is written out before the next cycle starts
-(src/main.stet, src/options.stet).
+verdict's line is made from that cycle's own outcome, and is written out before the next cycle starts.
+The summary is made from the number of cycles that passed (src/main.stet, src/options.stet).
 
 ### Where the proofs stop
 They start once the recipe and the options have been read, and say nothing of how an outcome is

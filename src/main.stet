@@ -11,6 +11,10 @@ import ./display
 import ./options { Options }
 import ./recipe { InvalidRecipe, Recipe }
 
+spec fn cycles_passed() -> Int {
+  cycle.run.calls.count(call => call.result?.verdict == :passed)
+}
+
 fn run_cycles(options: Options, chosen: Recipe) {
   // Each cycle is cooked to the chosen recipe, and its line is made from its own outcome.
   claim if succeeds { cycle.run.calls.size == options.cycles }
@@ -42,6 +46,11 @@ fn run_cycles(options: Options, chosen: Recipe) {
     }
   }
 
+  // The summary counts the cycles that passed.
+  claim before display.summary(passes, cycles) {
+    passes == cycles_passed() and cycles == options.cycles
+  }
+
   // It only stops early if it couldn't write.
   claim fails == (io.write_stdout failed _)
 
@@ -71,6 +80,11 @@ fn main() -> u8 {
   claim before run_cycles(options, chosen) {
     cli.read<Options> returned options and recipe.parse returned chosen
   }
+
+  // Once a recipe has been accepted, the cycles are run, and only a failed write spoils the exit
+  // code.
+  claim run_cycles.calls.size == Int(recipe.parse returned _)
+  claim if run_cycles called { (result == 0) == (run_cycles returned _) }
 
   // Repeats are refused, so that `--faulty A --faulty B` can't seem to make two controllers faulty.
   options = cli.read<Options>("cook", reject_repeats: true) catch e { return cli.report(e) }
