@@ -89,6 +89,7 @@ sends or fails to send, not just for the faults above:
 - Each sensor is within the noise of the cooker's temperature (src/cooker.stet). So no batch passes
   unless the cooker met the recipe's temperature, to within the noise, for as many rounds as the hold
   needs.
+- The cooker stays between 15 and 135 degrees (src/cooker.stet).
 - The verdict, round and hold time that a cycle returns are those of every honest controller. None of
   them had a verdict in an earlier round, and the cycle stops with the valves shut.
 - A cycle runs no more rounds than the sum of the recipe's limits. It always ends, leaving aside
@@ -106,8 +107,7 @@ deadlines, and that a controller knows which link a message came on. The cooker'
 whatever the toy model says.
 
 They don't rule out a panic. Arithmetic that the compiler can't prove safe, such as counting rounds,
-is checked at run time. So is that a cycle gets no round after its verdict, and that the cooker's
-temperature can be written as a reading.
+is checked at run time. So is that the cooker's temperature can be written as a reading.
 
 ## What's only tested
 - Reading the recipe and the options, and the messages and exit codes for bad ones.

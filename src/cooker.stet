@@ -16,6 +16,8 @@ table toward(valves: Valves) -> (F64, F64) {
 }
 
 pub type Cooker { degrees: F64 }
+  // It's never colder than its water, or hotter than its steam.
+  claim 15.0 <= @degrees <= 135.0
 
 pub fn Cooker.new() -> Cooker { Cooker { degrees: room_degrees } }
 

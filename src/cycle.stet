@@ -109,7 +109,7 @@ pub fn Cycle.outcome(self) -> Outcome? {
 }
 
 pub fn Cycle.run_round(edit self) -> Round {
-  require @outcome() is none
+  proved require @outcome() is none
   claim terminates
   claim @setup == old @setup and @rounds() == (old self).rounds() + 1
   claim result.number == @rounds() and result.cluster == @cluster
