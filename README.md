@@ -87,8 +87,8 @@ sends or fails to send, not just for the faults above:
 - Each round's lists have the readings that the honest sensors gave in that round. The hold time and
   the valves follow from their median. The cooker gets those valves, and nothing else changes it.
 - Each sensor is within the noise of the cooker's temperature (src/cooker.stet). So no batch passes
-  unless the cooker met the recipe's temperature, to within the noise, for as many rounds as the hold
-  needs.
+  unless the cooker met the recipe's temperature, to within the noise, at the start of as many rounds
+  as the hold needs. They needn't be in a row.
 - The cooker stays between 15 and 135 degrees (src/cooker.stet).
 - The verdict, round and hold time that a cycle returns are those of every honest controller. None of
   them had a verdict in an earlier round, and the cycle stops with the valves shut.
@@ -104,14 +104,14 @@ The summary is made from the number of cycles that passed (src/main.stet, src/op
 They start once the recipe and the options have been read, and say nothing of how an outcome is
 worded. They assume that at most one controller is faulty, that the four share the same round
 deadlines, and that a controller knows which link a message came on. The cooker's temperature is
-whatever the toy model says.
+whatever the toy model says, to the nearest tenth of a degree.
 
 They don't rule out a panic. Arithmetic that the compiler can't prove safe, such as counting rounds,
 is checked at run time. So is that the cooker's temperature can be written as a reading.
 
 ## What's only tested
 - Reading the recipe and the options, and the messages and exit codes for bad ones.
-- All that's printed: the verdicts' wording, the summary, the trace and the explanation.
+- The wording of the verdicts and the summary, and all of the trace and the explanation.
 - That an explanation is written out at once, and the exit codes for lost output.
 - What each of the seven faults sends, loses and votes for.
 - How the cooker heats and cools, and that an outage stops its steam.
