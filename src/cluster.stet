@@ -3,7 +3,7 @@
 import ./controller { Controller, Relay, Report }
 import ./cook { Cook, Valves }
 import ./network { Fate, Interference, deliver }
-import ./readings { Id, Temperature, how_many, median, per_controller }
+import ./readings { Id, Readings, Temperature, at_least, at_most, how_many, median, per_controller }
 import ./recipe { Recipe }
 
 // Everything that the faulty controller does wrong in one round. It runs the same rules as the
@@ -73,8 +73,18 @@ pub fn Cluster.witness(self) -> Controller {
   @controllers[first_honest(@faulty)]
 }
 
+// Only the faulty controller may lack a reading.
+pub spec fn has_honest_readings(sensed: Readings, faulty: Id?) -> Bool {
+  every id in 0..4 { faulty == id or sensed[id] is not none }
+}
+
+pub spec fn honest_only(sensed: Readings, faulty: Id?) -> Readings {
+  per_controller(id => if faulty == id { none } else { sensed[id] })
+}
+
 // Runs one round on these sensor readings, and returns what the valves do.
-pub fn Cluster.run_round(edit self, sensed: [Temperature; 4], attack: Attack) -> Valves {
+pub fn Cluster.run_round(edit self, sensed: Readings, attack: Attack) -> Valves {
+  proved require has_honest_readings(sensed, @faulty)
   claim @faulty == old @faulty
 
   // Every honest controller's list has every honest controller's true reading.
@@ -88,7 +98,7 @@ pub fn Cluster.run_round(edit self, sensed: [Temperature; 4], attack: Attack) ->
   claim every id in 0..4 {
     if @faulty is some(liar) and liar != id {
       @controllers[id].heard[liar] == match attack.reports.outgoing[id] {
-        :delivered => some(sensed[liar])
+        :delivered => sensed[liar]
         :lost => none
         :replaced(lie) => if lie.round == @controllers[id].round { some(lie.reading) } else { none }
       }
@@ -119,8 +129,8 @@ pub fn Cluster.run_round(edit self, sensed: [Temperature; 4], attack: Attack) ->
 
   // There's always a median. At least two honest readings are that hot, and one is that cool.
   claim median(@witness().list) is some(agreed)
-    and how_many(id => @faulty != id and sensed[id] >= agreed) >= 2
-    and how_many(id => @faulty != id and sensed[id] <= agreed) >= 1
+    and at_least(honest_only(sensed, @faulty), agreed) >= 2
+    and at_most(honest_only(sensed, @faulty), agreed) >= 1
 
   // That median drives the recipe.
   claim @witness().cook == (old self).witness().cook.after(median(@witness().list))
@@ -137,7 +147,7 @@ pub fn Cluster.run_round(edit self, sensed: [Temperature; 4], attack: Attack) ->
     nodes[3].report(sensed[3]),
   ]
   report_inboxes = per_controller(id => deliver(reports, id, @faulty, attack.reports))
-  relays = [
+  relays: [Relay?; 4] = [
     nodes[0].relay(report_inboxes[0]),
     nodes[1].relay(report_inboxes[1]),
     nodes[2].relay(report_inboxes[2]),
@@ -152,7 +162,7 @@ pub fn Cluster.run_round(edit self, sensed: [Temperature; 4], attack: Attack) ->
   ]
 
   spec heat_to = @witness().cook.recipe.heat_to
-  spec is_hot = how_many(id => @faulty != id and sensed[id] >= heat_to) >= 2
+  spec is_hot = at_least(honest_only(sensed, @faulty), heat_to) >= 2
   @controllers = nodes
   @hot_rounds = proof_only(@hot_rounds + Int(is_hot))
   tally(per_controller(id => if @faulty == id { attack.vote.apply(votes[id]) } else { votes[id] }))

@@ -1,6 +1,6 @@
 import ./samples { tuna }
 
-const sensed: [Temperature; 4] = [115.9, 116.0, 116.1, 116.2]
+const sensed: Readings = [115.9, 116.0, 116.1, 116.2]
 
 fn honest(cluster: Cluster) -> List<Controller> {
   cluster.controllers.filter(controller => cluster.faulty != controller.id)
@@ -60,6 +60,16 @@ test "the faulty controller's entry needs two honest controllers to have heard t
   }
 }
 
+test "a controller with no reading sends no report, and still relays" {
+  gap: Readings = [115.9, none, 116.1, 116.2]
+  var cluster = Cluster(tuna, 1)
+  _ = cluster.run_round(sensed, Attack {})
+  expect cluster.run_round(gap, Attack {}) == :steam
+  for controller in honest(cluster) {
+    expect controller.heard == gap and controller.relays[1] == gap and controller.list == gap
+  }
+}
+
 test "a liar and one warm sensor earn no hold time" {
   var cluster = Cluster(tuna, 3)
   _ = cluster.run_round([116.0; 4], Attack {})
@@ -88,10 +98,11 @@ test "a valve opens on three votes, and not on two" {
 test "the honest controllers stay in step under any attack" (
   recipe: Recipe,
   faulty: Id?,
-  rounds: List<([Temperature; 4], Attack)>,
+  rounds: List<([Temperature; 4], Bool, Attack)>,
 ) {
   var cluster = Cluster(recipe, faulty)
-  for (readings, attack) in rounds {
+  for (degrees, has_gap, attack) in rounds {
+    readings = per_controller(id => if has_gap and faulty == id { none } else { some(degrees[id]) })
     _ = cluster.run_round(readings, attack)
     for controller in honest(cluster) {
       expect controller.list == cluster.witness().list and controller.cook == cluster.witness().cook

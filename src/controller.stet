@@ -24,11 +24,11 @@ pub fn Controller.new(id: Id, recipe: Recipe) -> Controller {
   Controller { id, cook: Cook(recipe) }
 }
 
-// Starts the next round, and returns the report to send to every peer.
-pub fn Controller.report(edit self, reading: Temperature) -> Report {
+// Starts the next round, and returns the report to send to every peer, if there's a reading.
+pub fn Controller.report(edit self, reading: Temperature?) -> Report? {
   @round += 1
-  @heard = per_controller(source => if source == @id { some(reading) } else { none })
-  Report { round: @round, reading }
+  @heard = per_controller(source => if source == @id { reading } else { none })
+  Report { round: @round, reading: try reading }
 }
 
 // Runs at the deadline for reports, and returns the relay to send to every peer.

@@ -2,7 +2,7 @@
 // share of the way to that of the steam, the cooling water or the room.
 import random { Rng }
 import ./cook { Valves }
-import ./readings { Temperature, per_controller }
+import ./readings { Readings, Temperature, per_controller }
 
 const room_degrees = 20.0
 
@@ -27,12 +27,14 @@ pub fn Cooker.temperature(self) -> Temperature {
 }
 
 // Each sensor has its own error, which is drawn again in every round.
-pub fn Cooker.sense(self, noise: Noise, edit rng: Rng) -> [Temperature; 4] {
+pub fn Cooker.sense(self, noise: Noise, edit rng: Rng) -> Readings {
   claim every id in 0..4 {
-    @temperature() - noise <= result[id] <= @temperature() + noise
+    result[id] is some(reading) and @temperature() - noise <= reading <= @temperature() + noise
   }
 
-  per_controller(_ => @temperature() + Temperature.units(rng.between(-noise.units, noise.units)))
+  per_controller(_ => {
+    some(@temperature() + Temperature.units(rng.between(-noise.units, noise.units)))
+  })
 }
 
 // Lets one round pass. An open steam valve does nothing while the boiler is out.

@@ -25,11 +25,13 @@ test "the cooker stays between its water and its steam" (steps: List<(Valves, u8
 
 test "sensors are off by no more than the noise" (noise: Noise, seed: Int) {
   var rng = random.new(seed)
-  expect Cooker().sense(noise, edit rng).all(reading => (reading - 20.0).abs() <= noise)
+  expect Cooker()
+    .sense(noise, edit rng)
+    .all(entry => { entry is some(reading) and (reading - 20.0).abs() <= noise })
 }
 
 test "each sensor has its own error, which can be anything within the noise" {
-  var rng = random.new(1), pairs = Set<(Temperature, Temperature)>()
+  var rng = random.new(1), pairs = Set<(Temperature?, Temperature?)>()
   first = each(0..3)
   second = each(first + 1..4)
   for _ in 0..500 {
@@ -37,7 +39,7 @@ test "each sensor has its own error, which can be anything within the noise" {
     pairs.add((readings[first], readings[second]))
   }
 
-  possible: [Temperature; 5] = [19.8, 19.9, 20.0, 20.1, 20.2]
+  possible: [Temperature?; 5] = [19.8, 19.9, 20.0, 20.1, 20.2]
   expect pairs == Set.of(possible.flat_map(a => possible.map(b => (a, b))))
 }
 

@@ -1,10 +1,10 @@
 // One cooking cycle: the sensors feed the controllers, whose votes work the cooker's valves.
 import random { Rng }
-import ./cluster { Attack, Cluster }
+import ./cluster { Attack, Cluster, honest_only }
 import ./cook { Cook, Valves, Verdict }
 import ./cooker { Cooker, Noise }
 import ./fault { Fault, Situation }
-import ./readings { Id, Temperature, how_many, median }
+import ./readings { Id, Readings, Temperature, at_least, at_most, median }
 import ./recipe { Recipe, Rounds }
 
 // The faulty controller, and what's wrong with it.
@@ -36,7 +36,7 @@ pub data Outcome { verdict: Verdict, round: Int, held: Int }
 pub data Round {
   number: Int,
   actual: Temperature,
-  sensed: [Temperature; 4],
+  sensed: Readings,
   cluster: Cluster,
   valves: Valves,
   has_steam: Bool,
@@ -62,7 +62,7 @@ pub type Cycle {
   pub readonly setup: Setup,
   pub readonly cluster: Cluster,
   cooker: Cooker,
-  sensed_before: [Temperature; 4]? = none,
+  sensed_before: Readings? = none,
 
   // The fault has its own generator, so that choosing another fault doesn't change the noise.
   noise_rng: Rng,
@@ -144,8 +144,8 @@ pub fn Cycle.run_round(edit self) -> Round {
 
   // Its median lies among those readings, and so is within the noise of the real temperature.
   claim result.agreed() is some(degrees)
-    and how_many(id => faulty != id and result.sensed[id] >= degrees) >= 2
-    and how_many(id => faulty != id and result.sensed[id] <= degrees) >= 1
+    and at_least(honest_only(result.sensed, faulty), degrees) >= 2
+    and at_most(honest_only(result.sensed, faulty), degrees) >= 1
     and result.actual - @setup.noise <= degrees <= result.actual + @setup.noise
 
   // That median alone moves the recipe on, earns hold time and sets the valves.

@@ -76,15 +76,16 @@ fn watched(setup: Setup, seed: Int) -> List<Round> {
   rounds
 }
 
+fn sensor_errors(round: Round) -> List<Temperature> {
+  round.sensed.map(reading => (reading else panic("a sensor always reads")) - round.actual)
+}
+
 test "each round's sensor errors are the same for every fault" (culprit: Culprit, seed: Int) {
   plain = watched(Setup { ..healthy, noise: 0.5 }, seed)
   faulty = watched(Setup { ..healthy, culprit, noise: 0.5 }, seed)
 
   // A fault may move the median, and so the cooker and the last round, but no cycle is this short.
-  for at in 0..80 {
-    expect faulty[at].sensed.map(reading => reading - faulty[at].actual)
-      == plain[at].sensed.map(reading => reading - plain[at].actual)
-  }
+  for at in 0..80 { expect sensor_errors(faulty[at]) == sensor_errors(plain[at]) }
 }
 
 test "each round is shown once and in order, and the last has the verdict" (
@@ -107,7 +108,7 @@ test "each round is shown once and in order, and the last has the verdict" (
 test "the faulty controller exaggerates its own sensor's reading" {
   id: Id = each(0..4)
   for round in watched(Setup { ..healthy, culprit: Culprit { id, fault: :hot }, noise: 0.5 }, 1) {
-    expect round.cluster.witness().list[id] == round.sensed[id] + 30.0
+    expect round.cluster.witness().list[id] == round.actual + sensor_errors(round)[id] + 30.0
   }
 }
 

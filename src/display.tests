@@ -9,7 +9,7 @@ fn relayed(heard: Readings) -> Fate<Relay> { :replaced(Relay { round: 1, heard }
 // A round in which one column can't be mistaken for another. A is faulty and hears nothing, so it
 // flags the batch by itself. It tells B one reading, and C and D another, which outvotes B's.
 fn disputed_round() -> Round {
-  sensed: [Temperature; 4] = [116.0, 116.1, 116.2, 116.3]
+  sensed: Readings = [116.0, 116.1, 116.2, 116.3]
   attack = Attack {
     reports: Interference {
       outgoing: [:lost, told(20.0), told(130.0), told(130.0)],

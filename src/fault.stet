@@ -21,16 +21,22 @@ pub table Fault | description: Str {
 }
 
 // The faulty controller is allowed to know every sensor's reading.
-pub data Situation { round: Int, sensed: [Temperature; 4], sensed_before: [Temperature; 4]? }
+pub data Situation { round: Int, sensed: Readings, sensed_before: Readings? }
 
 // What the faulty controller tells one peer in one round.
 data Story { report: Fate<Report>, relay: Fate<Relay> }
 
 pub fn Fault.attack(self, liar: Id, now: Situation, edit rng: Rng) -> Attack {
+  // No fault makes up a report for a round in which there's no reading.
+  claim if now.sensed[liar] is none {
+    every peer in 0..4 { result.reports.outgoing[peer] == :lost }
+  }
+
   stories = per_controller(_ => @story(liar, now, edit rng))
+  has_reading = now.sensed[liar] is not none
   Attack {
     reports: Interference {
-      outgoing: per_controller(peer => stories[peer].report),
+      outgoing: per_controller(peer => if has_reading { stories[peer].report } else { :lost }),
       is_incoming_lost: @incoming_losses(edit rng),
     },
     relays: Interference {
@@ -66,10 +72,11 @@ fn Fault.story(self, liar: Id, now: Situation, edit rng: Rng) -> Story {
 const silence = Story { report: :lost, relay: :lost }
 
 // A story that hangs together: the liar's report, and all that it relays, are off by the same.
-fn shifted(liar: Id, round: Int, sensed: [Temperature; 4], shift: Temperature) -> Story {
+fn shifted(liar: Id, round: Int, sensed: Readings, shift: Temperature) -> Story {
+  heard: Readings = per_controller(id => sensed[id].map(reading => reading + shift))
   Story {
-    report: :replaced(Report { round, reading: sensed[liar] + shift }),
-    relay: :replaced(Relay { round, heard: per_controller(id => some(sensed[id] + shift)) }),
+    report: if heard[liar] is some(reading) { :replaced(Report { round, reading }) } else { :lost },
+    relay: :replaced(Relay { round, heard }),
   }
 }
 

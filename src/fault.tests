@@ -1,7 +1,7 @@
 import ./cluster { Cluster }
 import ./samples { tuna }
 
-const sensed: [Temperature; 4] = [100.0, 100.1, 100.2, 100.3]
+const sensed: Readings = [100.0, 100.1, 100.2, 100.3]
 
 // Every entry that the honest controllers agree on for controller 3, over many rounds.
 fn agreed_entries(fault: Fault) -> Set<Temperature?> {
@@ -151,4 +151,24 @@ test "a two-faced or babbling controller votes at random, and hears everything" 
 
   expect drawn.all(attack => not attack.reports.is_incoming_lost.has(true))
   expect drawn.all(attack => not attack.relays.is_incoming_lost.has(true))
+}
+
+const gap: Readings = [100.0, 100.1, 100.2, none]
+
+test "with no reading, no fault sends a report" (fault: Fault, seed: Int) {
+  var rng = random.new(seed)
+  attack = fault.attack(3, Situation { ..round_8, sensed: gap }, edit rng)
+  expect attack.reports.outgoing == [:lost; 4]
+}
+
+test "with no reading, a liar still relays" {
+  var rng = random.new(1)
+  expect Fault.hot.attack(3, Situation { ..round_8, sensed: gap }, edit rng)
+    == telling_all(:lost, relay(8, [130.0, 130.1, 130.2, none]), :replaced(:water))
+}
+
+test "a late controller has no report to deliver in the round after an empty reading" {
+  var rng = random.new(1)
+  expect Fault.late.attack(3, Situation { ..round_8, sensed_before: gap }, edit rng)
+    == telling_all(:lost, relay(7, gap), :lost)
 }

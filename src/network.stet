@@ -12,7 +12,7 @@ pub data Interference<T: Copy> {
   is_incoming_lost: [Bool; 4] = [false; 4],
 }
 
-pub fn Fate.apply<T: Copy>(self, message: T) -> T? {
+pub fn Fate.apply<T: Copy>(self, message: T?) -> T? {
   match self {
     :delivered => message
     :lost => none
@@ -20,9 +20,9 @@ pub fn Fate.apply<T: Copy>(self, message: T) -> T? {
   }
 }
 
-// Returns the receiver's inbox, when each controller has sent one message to all of its peers.
+// Returns the receiver's inbox, when each controller has sent its peers one message or none.
 pub fn deliver<T: Copy + Equal>(
-  sent: [T; 4],
+  sent: [T?; 4],
   receiver: Id,
   faulty: Id?,
   interference: Interference<T>,
@@ -30,7 +30,7 @@ pub fn deliver<T: Copy + Equal>(
   // A message between two honest controllers is never lost or changed.
   claim every sender in 0..4 {
     if sender != receiver and faulty != sender and faulty != receiver {
-      identical(result[sender], some(sent[sender]))
+      identical(result[sender], sent[sender])
     }
   }
 
@@ -38,6 +38,6 @@ pub fn deliver<T: Copy + Equal>(
     if sender == receiver { return none }
     if faulty == sender { return interference.outgoing[receiver].apply(sent[sender]) }
     if faulty == receiver and interference.is_incoming_lost[sender] { return none }
-    some(sent[sender])
+    sent[sender]
   })
 }

@@ -1,4 +1,4 @@
-const sent = [10, 11, 12, 13]
+const sent: [Int?; 4] = [10, 11, 12, 13]
 
 fn interference() -> Interference<Int> {
   Interference {
@@ -19,4 +19,10 @@ test "messages to the faulty controller may be lost" {
 
 test "with no faulty controller, everything arrives" {
   expect deliver(sent, 1, none, interference()) == [10, none, 12, 13]
+}
+
+test "where nothing is sent, only a replacement arrives" {
+  unsent: [Int?; 4] = [10, 11, 12, none]
+  expect deliver(unsent, 0, 3, interference()) == [none, 11, 12, none]
+  expect deliver(unsent, 2, 3, interference()) == [10, 11, none, 99]
 }
