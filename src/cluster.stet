@@ -82,8 +82,14 @@ pub spec fn honest_only(sensed: Readings, faulty: Id?) -> Readings {
   per_controller(id => if faulty == id { none } else { sensed[id] })
 }
 
-// Runs one round on these sensor readings, and returns what the valves do.
-pub fn Cluster.run_round(edit self, sensed: Readings, attack: Attack) -> Valves {
+// Runs one round on these sensor readings, and returns what the valves do. `is_last` says that the
+// log has no more rounds.
+pub fn Cluster.run_round(
+  edit self,
+  sensed: Readings,
+  attack: Attack,
+  is_last: Bool = false,
+) -> Valves {
   proved require has_honest_readings(sensed, @faulty)
   claim @faulty == old @faulty
 
@@ -133,7 +139,8 @@ pub fn Cluster.run_round(edit self, sensed: Readings, attack: Attack) -> Valves 
     and at_most(honest_only(sensed, @faulty), agreed) >= 1
 
   // That median drives the recipe.
-  claim @witness().cook == (old self).witness().cook.after(median(@witness().list))
+  claim @witness().cook
+    == (old self).witness().cook.after(median(@witness().list)).ended_if(is_last)
 
   // The valves do what the honest controllers ask. Taking each choice of faulty controller in turn,
   // with 4 for none, keeps this proof well within the search's limit.
@@ -155,10 +162,10 @@ pub fn Cluster.run_round(edit self, sensed: Readings, attack: Attack) -> Valves 
   ]
   relay_inboxes = per_controller(id => deliver(relays, id, @faulty, attack.relays))
   votes = [
-    nodes[0].decide(relay_inboxes[0]),
-    nodes[1].decide(relay_inboxes[1]),
-    nodes[2].decide(relay_inboxes[2]),
-    nodes[3].decide(relay_inboxes[3]),
+    nodes[0].decide(relay_inboxes[0], is_last),
+    nodes[1].decide(relay_inboxes[1], is_last),
+    nodes[2].decide(relay_inboxes[2], is_last),
+    nodes[3].decide(relay_inboxes[3], is_last),
   ]
 
   spec heat_to = @witness().cook.recipe.heat_to

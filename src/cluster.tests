@@ -86,6 +86,12 @@ test "the faulty controller's vote can't work the valves" {
   expect cluster.run_round([125.0; 4], attack) == :shut
 }
 
+test "the honest controllers all end the log's last round with a flag and the valves shut" {
+  var cluster = Cluster(tuna, each(0..4))
+  expect cluster.run_round([20.0; 4], Attack { vote: :replaced(:steam) }, is_last: true) == :shut
+  expect honest(cluster).all(controller => controller.cook.verdict == :flagged(:log_ended))
+}
+
 test "a valve opens on three votes, and not on two" {
   open: Valves = each(:steam, :water)
   other: Valves? = each(none, :shut, if open == :steam { :water } else { :steam })

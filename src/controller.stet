@@ -48,8 +48,9 @@ pub fn Controller.relay(edit self, inbox: [Report?; 4]) -> Relay {
   Relay { round: @round, heard: @heard }
 }
 
-// Runs at the deadline for relays, and returns this controller's vote on the valves.
-pub fn Controller.decide(edit self, inbox: [Relay?; 4]) -> Valves {
+// Runs at the deadline for relays, and returns this controller's vote on the valves. `is_last` says
+// that the log has no more rounds.
+pub fn Controller.decide(edit self, inbox: [Relay?; 4], is_last: Bool = false) -> Valves {
   // A relay from another round is ignored.
   claim every peer in 0..4 {
     if inbox[peer]?.round != @round { @relays[peer] == no_readings }
@@ -63,6 +64,6 @@ pub fn Controller.decide(edit self, inbox: [Relay?; 4]) -> Valves {
 
   @list = common_list(@id, @heard, @relays)
   agreed = median(@list)
-  @cook = @cook.after(agreed)
+  @cook = @cook.after(agreed).ended_if(is_last)
   @cook.valves(agreed)
 }

@@ -8,7 +8,14 @@ const steam_margin: Temperature = 1.5
 
 pub type Stage = heating | holding | cooling
 pub type Valves = shut | steam | water
-pub type Flag = heated_too_slowly | held_too_little | cooled_too_slowly | too_few_readings
+
+pub type Flag =
+  | heated_too_slowly
+  | held_too_little
+  | cooled_too_slowly
+  | too_few_readings
+  | log_ended
+
 pub type Verdict = passed | flagged(Flag)
 
 pub type Cook {
@@ -128,6 +135,17 @@ pub fn Cook.after(self, median: Temperature?) -> Cook {
   }
 
   next
+}
+
+// Follows `after`. If the round was the last of a log, a batch that has no verdict is flagged.
+pub fn Cook.ended_if(self, is_last: Bool) -> Cook {
+  claim result.verdict == if is_last and @verdict is none { :flagged(:log_ended) } else { @verdict }
+
+  // The round still counts, and earns nothing more for being the last.
+  claim result.recipe == @recipe and result.stage == @stage and result.held == @held
+  claim result.rounds == @rounds and result.rounds_in_stage == @rounds_in_stage
+
+  if is_last and @verdict is none { Cook { ..self, verdict: :flagged(:log_ended) } } else { self }
 }
 
 // What to ask of the valves until the next round.

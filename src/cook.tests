@@ -41,6 +41,20 @@ test "a verdict is final" {
   expect ending([20.0, 20.0, 116.0, 116.0, 116.0, 40.0]) == (:flagged(:heated_too_slowly), 2, 0)
 }
 
+test "the end of the log flags a batch in any stage, and keeps its hold time" {
+  medians: [Temperature?; 4] = [20.0, 116.0, 116.0, 116.0]
+  for (rounds, held) in [(1, 0), (2, 0), (3, 1), (4, 2)] {
+    cook = cooked(medians[..rounds]).ended_if(true)
+    expect (cook.verdict, cook.rounds, cook.held) == (:flagged(:log_ended), rounds, held)
+    expect cook.valves(medians[rounds - 1]) == :shut
+  }
+}
+
+test "a verdict in the log's last round stands" {
+  expect cooked([116.0, 116.0, 116.0, 40.0]).ended_if(true).verdict == :passed
+  expect cooked([20.0, 20.0]).ended_if(true).verdict == :flagged(:heated_too_slowly)
+}
+
 test "the valves follow the stage" {
   expect cooked([20.0]).valves(20.0) == :steam
   expect cooked([117.4]).valves(117.4) == :steam

@@ -13,6 +13,7 @@ table reason(flag: Flag) -> Str {
   :held_too_little   => "too little hold time"
   :cooled_too_slowly => "cooled too slowly"
   :too_few_readings  => "too few readings"
+  :log_ended         => "log ended"
 }
 
 fn verdict_text(verdict: Verdict) -> Text {

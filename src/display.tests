@@ -68,4 +68,5 @@ test verdict_text {
   :flagged(:held_too_little)   => "FLAGGED (too little hold time)"
   :flagged(:cooled_too_slowly) => "FLAGGED (cooled too slowly)"
   :flagged(:too_few_readings)  => "FLAGGED (too few readings)"
+  :flagged(:log_ended)         => "FLAGGED (log ended)"
 }
