@@ -3,7 +3,10 @@
 import ./controller { Controller, Relay, Report }
 import ./cook { Cook, Valves }
 import ./network { Fate, Interference, deliver }
-import ./readings { Id, Readings, Temperature, at_least, at_most, how_many, median, per_controller }
+import ./readings {
+  Id, Readings, Temperature, at_least, at_most, has_honest_readings, how_many, median,
+  per_controller,
+}
 import ./recipe { Recipe }
 
 // Everything that the faulty controller does wrong in one round. It runs the same rules as the
@@ -71,11 +74,6 @@ pub fn Cluster.witness(self) -> Controller {
   claim @faulty != result.id and result == @controllers[result.id]
 
   @controllers[first_honest(@faulty)]
-}
-
-// Only the faulty controller may lack a reading.
-pub spec fn has_honest_readings(sensed: Readings, faulty: Id?) -> Bool {
-  every id in 0..4 { faulty == id or sensed[id] is not none }
 }
 
 pub spec fn honest_only(sensed: Readings, faulty: Id?) -> Readings {

@@ -56,3 +56,8 @@ pub spec fn at_least(list: Readings, limit: Temperature) -> Int {
 pub spec fn at_most(list: Readings, limit: Temperature) -> Int {
   how_many(id => list[id] is some(entry) and entry <= limit)
 }
+
+// Only the faulty controller may lack a reading.
+pub spec fn has_honest_readings(sensed: Readings, faulty: Id?) -> Bool {
+  every id in 0..4 { faulty == id or sensed[id] is not none }
+}

@@ -1,5 +1,6 @@
 // A recipe, and the text that a user writes it in.
 import ./readings { Temperature }
+import ./syntax { filled_lines }
 
 pub type Rounds = Int where it >= 1
 
@@ -30,7 +31,8 @@ pub data InvalidRecipe { line_number: Int, problem: Problem }
 type Line { number: Int, words: List<Str> }
 
 pub fn parse(text: Str) -> Recipe {
-  lines = lines_with_words(text)
+  lines =
+    filled_lines(text).map(line => Line { number: line.number, words: line.text.words().list() })
 
   heat = step(lines, 0, :expected_heat)
   ["heat", "to", hot, "within", heat_count, "rounds" | "round"] =
@@ -54,18 +56,6 @@ pub fn parse(text: Str) -> Recipe {
 
   if lines.get(3) is some(extra) { fail extra.invalid(:expected_end) }
   Recipe { heat_to, heat_limit, hold_for, hold_limit, cool_to, cool_limit }
-}
-
-// Leaves out comments, blank lines and the byte-order mark that some editors write.
-fn lines_with_words(text: Str) -> List<Line> {
-  var lines = List<Line>()
-  for index, line in text.trim_prefix("\u{feff}").lines() {
-    (before_comment, _) = line.cut('#')
-    words = before_comment.words().list()
-    if not words.is_empty() { lines.push(Line { number: index + 1, words }) }
-  }
-
-  lines
 }
 
 fn step(lines: [Line], position: Int, if_missing: Problem) -> Line {

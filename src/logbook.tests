@@ -1,0 +1,73 @@
+import arrays
+import ./readings { Temperature }
+
+const heading = "round,A,B,C,D\n"
+const example = "{heading}1,20.1,19.8,20,20.3\n2,31.4,,31.6,31.5\n"
+
+fn rejection(text: Str, faulty: Id? = none) -> (Int, Problem)? {
+  _ = parse(text, faulty) catch e { return (e.line_number, e.problem) }
+  none
+}
+
+test "each reading is read into its own round and place" {
+  expect parse(example, 1).rounds == [[20.1, 19.8, 20.0, 20.3], [31.4, none, 31.6, 31.5]]
+}
+
+test "comments, spacing, either case and a spreadsheet's files are accepted" {
+  text = """
+    \u{feff}# batch 12, line 3
+
+    Round , a,b ,C,\td
+     1, 20.1, 19.8, 20, 20.3  # lid on
+      \t
+    2,31.4,  ,31.6,31.5
+    """
+  expect parse(text.replace("\n", "\r\n"), 1).rounds == parse(example, 1).rounds
+}
+
+type Tenths = Int where -9999 <= it <= 99999
+
+test "any log reads back" (first: [Tenths; 4], rest: List<[Tenths; 4]>) {
+  var text = Text(heading), rounds = List<Readings>()
+  for at, tenths in [first] + rest {
+    [a, b, c, d] = arrays.map(tenths, units => Temperature.units(units))
+    text.add("{at + 1},{a},{b},{c},{d}\n")
+    rounds.push([a, b, c, d])
+  }
+
+  expect parse(text, none).rounds == rounds
+}
+
+test "the heading and a first round have to be there" {
+  expect rejection("") == (1, :expected_heading)
+  wrong = each("1,20,20,20,20", "round,A,B,D,C", "round,A,B,C", "round,A,B,C,D,", "round;A;B;C;D")
+  expect rejection("# batch 12\n{wrong}\n1,20,20,20,20") == (2, :expected_heading)
+  expect rejection("\n{heading}") == (3, :expected_round(1))
+}
+
+test "the rounds count up from 1, with none skipped or repeated" {
+  expect rejection("{heading}{each(0, 2)},20,20,20,20") == (2, :expected_round(1))
+  second = each("1", "3", "", "2.0", "two")
+  expect rejection("{heading}1,20,20,20,20\n\n{second},20,20,20,20") == (4, :expected_round(2))
+}
+
+test "a round has four readings" {
+  row = each("1", "1,20,20,20", "1,20,20,20,20,", "1,20,20,20,20,5")
+  expect rejection("{heading}{row}", 3) == (2, :wrong_field_count)
+}
+
+test "only the faulty controller's reading may be empty, and nobody's may be wrong" {
+  id: Id = each(0..4)
+  faulty: Id? = each(none, 0, 1, 2, 3)
+  row = [0, 1, 2, 3].map(column => if column == id { "?" } else { "20" }).join(",")
+  expect rejection("{heading}1,{row.replace("?", "10000")}", faulty) == (2, :bad_reading(id))
+  expect rejection("{heading}1,{row.replace("?", "")}", faulty)
+    == if faulty == id { none } else { (2, :empty_reading(id)) }
+}
+
+test "a damaged log is read or refused, with no panic" (position: u16, new_byte: u8?) {
+  var text = copy example.bytes
+  index = Int(position) % text.size
+  if new_byte is some(byte) { text[index] = byte } else { text.truncate(index) }
+  _ = rejection(text.utf8_lossy(), 1)
+}

@@ -1,0 +1,30 @@
+// What the recipe, the log and the script have in common as text.
+import ./readings { Temperature }
+
+pub data Line { number: Int, text: Str }
+
+// Leaves out comments, blank lines and the byte-order mark that some editors write.
+pub fn filled_lines(text: Str) -> List<Line> {
+  var lines = List<Line>()
+  for index, line in text.trim_prefix("\u{feff}").lines() {
+    (before_comment, _) = line.cut('#')
+    content = before_comment.trim()
+    if not content.is_empty() { lines.push(Line { number: index + 1, text: content }) }
+  }
+
+  lines
+}
+
+pub const degrees_rule = "degrees run from -999.9 to 9999.9, with at most one decimal place"
+
+// Reads the degrees in a log or a script.
+pub fn read_degrees(word: Str) -> Temperature? {
+  // `Temperature.read` would also take an exponent, and any number of zeros after the tenths.
+  (_, fraction) = word.cut('.')
+  if word.has('e') or word.has('E') or (fraction is some(digits) and digits.size > 1) {
+    return none
+  }
+
+  degrees = try Temperature.read(word)
+  if -999.9 <= degrees <= 9999.9 { degrees } else { none }
+}

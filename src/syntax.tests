@@ -1,0 +1,25 @@
+test read_degrees {
+  "20"                   => 20.0
+  "+0.5"                 => 0.5
+  "-0.4"                 => -0.4
+  "-999.9"               => -999.9
+  "9999.9"               => 9999.9
+  "-1000"                => none
+  "10000.0"              => none
+  "20.15"                => none
+  "20.10"                => none
+  "1e2"                  => none
+  "1E2"                  => none
+  "2 0"                  => none
+  "nan"                  => none
+  "-"                    => none
+  "."                    => none
+  ""                     => none
+  "99999999999999999999" => none
+}
+
+test "every temperature in the range reads back" {
+  for units in -9999..=99999 {
+    expect read_degrees("{Temperature.units(units)}") == Temperature.units(units)
+  }
+}
