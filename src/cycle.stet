@@ -1,14 +1,19 @@
-// One cooking cycle: the sensors feed the controllers, whose votes work the cooker's valves.
+// One cooking cycle: the sensors feed the controllers, whose votes work the cooker's valves. In a
+// replay, a log feeds them, and the valves work nothing.
 import random { Rng }
 import ./cluster { Attack, Cluster, honest_only }
 import ./cook { Cook, Valves, Verdict }
 import ./cooker { Cooker, Noise }
 import ./fault { Fault, Situation }
+import ./logbook { Logbook }
 import ./readings { Id, Readings, Temperature, at_least, at_most, median }
 import ./recipe { Recipe, Rounds }
 
+// With `as_logged`, it follows the rules, and only its readings may be wrong or empty.
+pub type Conduct = as_logged | broken(Fault)
+
 // The faulty controller, and what's wrong with it.
-pub data Culprit { id: Id, fault: Fault }
+pub data Culprit { id: Id, conduct: Conduct }
 
 // The rounds in which the boiler gives no steam.
 pub data Outage { first: Rounds, last: Rounds } where first <= last
@@ -28,14 +33,21 @@ pub Outage is FromText {
   }
 }
 
-pub data Setup { recipe: Recipe, culprit: Culprit?, noise: Noise, outages: List<Outage> = [] }
+pub data Conditions { noise: Noise, outages: List<Outage> = [] }
+
+// Where the readings come from. Every cycle shares one copy of a log.
+pub type Source = cooker(Conditions) | log(Frozen<Logbook>)
+
+pub data Setup { recipe: Recipe, culprit: Culprit?, source: Source }
+  where if source is :log(log) { log.faulty == culprit?.id } else { true }
 
 pub data Outcome { verdict: Verdict, round: Int, held: Int }
 
-// A round that has just ended. `actual` is the cooker's temperature when its sensors were read.
+// A round that has just ended. `actual` is the cooker's temperature when its sensors were read,
+// which a replay doesn't know.
 pub data Round {
   number: Int,
-  actual: Temperature,
+  actual: Temperature?,
   sensed: Readings,
   cluster: Cluster,
   valves: Valves,
@@ -70,6 +82,11 @@ pub type Cycle {
 }
   claim @cluster.faulty == @setup.culprit?.id
   claim @cluster.witness().cook.recipe == @setup.recipe
+
+  // A replay has its verdict by the end of its log.
+  claim if @setup.source is :log(log) and @cluster.witness().cook.verdict is none {
+    @cluster.witness().cook.rounds < log.rounds.size
+  }
 
 pub fn Cycle.new(setup: Setup, edit rng: Rng) -> Cycle {
   claim result.setup == setup and result.rounds() == 0
@@ -115,21 +132,40 @@ pub fn Cycle.run_round(edit self) -> Round {
   claim result.number == @rounds() and result.cluster == @cluster
 
   // The sensors are read once, as the round starts, with the chosen noise.
-  claim Cooker.sense.calls.size == 1 and Cooker.sense returned result.sensed
-  claim result.actual == (old self).cooker.temperature()
-  claim before Cooker.sense(_, noise) { noise == (old self).setup.noise }
+  claim if @setup.source is :cooker(_) {
+    Cooker.sense.calls.size == 1
+      and Cooker.sense returned result.sensed
+      and result.actual == (old self).cooker.temperature()
+  }
+
+  claim before Cooker.sense(_, noise) {
+    (old self).setup.source is :cooker(conditions) and noise == conditions.noise
+  }
+
+  // A replay has the log's readings for this very round, and no cooker.
+  claim if @setup.source is :log(log) {
+    1 <= result.number <= log.rounds.size
+      and result.sensed == log.rounds[result.number - 1]
+      and result.actual is none
+      and result.has_steam
+  }
 
   // The controllers face the attack that the chosen fault makes in this round.
   claim Cluster.run_round.calls.size == 1
   claim before Cluster.run_round(_, readings, faced) {
-    if (old self).setup.culprit is some(culprit) {
+    if (old self).setup.culprit is some(culprit) and culprit.conduct is :broken(fault) {
       last Fault.attack(kind, liar, seen) returned made
         and made == faced
-        and kind == culprit.fault
+        and kind == fault
         and liar == culprit.id
         and seen.round == (old self).rounds() + 1
         and seen.sensed == readings
     }
+  }
+
+  // A controller that's as logged makes no attack.
+  claim before Cluster.run_round(_, _, faced) {
+    if (old self).setup.culprit?.conduct is some(:as_logged) { faced == Attack {} }
   }
 
   // Every honest controller's list has what each honest sensor gave in this round.
@@ -146,39 +182,64 @@ pub fn Cycle.run_round(edit self) -> Round {
   claim result.agreed() is some(degrees)
     and at_least(honest_only(result.sensed, faulty), degrees) >= 2
     and at_most(honest_only(result.sensed, faulty), degrees) >= 1
-    and result.actual - @setup.noise <= degrees <= result.actual + @setup.noise
+
+  claim if @setup.source is :cooker(conditions) {
+    result.agreed() is some(degrees)
+      and result.actual is some(actual)
+      and actual - conditions.noise <= degrees <= actual + conditions.noise
+  }
 
   // That median alone moves the recipe on, earns hold time and sets the valves.
   spec earlier = (old self).cluster.witness().cook
-  claim result.cook() == earlier.after(result.agreed())
+  spec is_end_of_log =
+    (old self).setup.source is :log(log) and earlier.rounds + 1 == log.rounds.size
+  claim result.cook() == earlier.after(result.agreed()).ended_if(is_end_of_log)
   claim result.cook().held
     == earlier.held + Int(earlier.stage == :holding and result.is_hot(@setup.recipe))
   claim result.valves == result.cook().valves(result.agreed())
   claim if result.cook().verdict is not none { result.valves == :shut }
 
   // The cooker gets those valves, and has steam unless an outage covers this round.
-  claim Cooker.advance.calls.size == 1
-  claim Cooker.advance(_, result.valves, result.has_steam) called
-  claim identical(@cooker, advanced((old self).cooker, result))
-  claim result.has_steam == every outage in @setup.outages {
-    result.number < outage.first or result.number > outage.last
+  claim if @setup.source is :cooker(conditions) {
+    Cooker.advance.calls.size == 1
+      and Cooker.advance(_, result.valves, result.has_steam) called
+      and identical(@cooker, advanced((old self).cooker, result))
+      and result.has_steam == every outage in conditions.outages {
+        result.number < outage.first or result.number > outage.last
+      }
   }
 
   number = @rounds() + 1
-  actual = @cooker.temperature()
-  sensed = @cooker.sense(@setup.noise, edit @noise_rng)
+  actual = if @setup.source is :cooker(_) { some(@cooker.temperature()) } else { none }
+  sensed = match @setup.source {
+    :cooker(conditions) => @cooker.sense(conditions.noise, edit @noise_rng)
+    :log(log) => log.rounds[number - 1]
+  }
+
+  is_last = @setup.source is :log(log) and number == log.rounds.size
   now = Situation { round: number, sensed, sensed_before: @sensed_before }
   attack = if @setup.culprit is some(culprit) {
-    culprit.fault.attack(culprit.id, now, edit @fault_rng)
+    culprit.attack(now, edit @fault_rng)
   } else {
     Attack {}
   }
 
-  valves = @cluster.run_round(sensed, attack)
-  has_steam = is_boiler_up(@setup.outages, number)
-  @cooker.advance(valves, has_steam)
+  valves = @cluster.run_round(sensed, attack, is_last)
+  var has_steam = true
+  if @setup.source is :cooker(conditions) {
+    has_steam = is_boiler_up(conditions.outages, number)
+    @cooker.advance(valves, has_steam)
+  }
+
   @sensed_before = sensed
   Round { number, actual, sensed, cluster: @cluster, valves, has_steam }
+}
+
+fn Culprit.attack(self, now: Situation, edit rng: Rng) -> Attack {
+  match @conduct {
+    :as_logged => Attack {}
+    :broken(fault) => fault.attack(@id, now, edit rng)
+  }
 }
 
 fn is_boiler_up(outages: [Outage], round: Int) -> Bool {
@@ -218,6 +279,9 @@ pub fn run(setup: Setup, edit rng: Rng, watch: fn(Round)) -> Outcome {
   // No undercooked batch passes, whatever the controllers believe.
   claim if result.verdict == :passed { rounds_really_hot(setup) >= setup.recipe.hold_for }
 
+  // No verdict comes in a round that the log doesn't have.
+  claim if setup.source is :log(log) { 1 <= result.round <= log.rounds.size }
+
   var cycle = Cycle(setup, edit rng)
   loop {
     invariant cycle.setup == setup and cycle.rounds() == Cycle.run_round.calls.size
@@ -253,9 +317,17 @@ spec fn rounds_agreed_hot(recipe: Recipe) -> Int {
   Cycle.run_round.calls.count(call => call.result is some(round) and round.is_hot(recipe))
 }
 
-// The rounds run so far in which the cooker itself met that temperature, to within the noise.
+// The rounds run so far in which the cooker itself met that temperature, to within the noise. In a
+// replay, they're those in which the log has two honest readings that met it.
 spec fn rounds_really_hot(setup: Setup) -> Int {
-  Cycle.run_round.calls.count(call => {
-    call.result is some(round) and round.actual + setup.noise >= setup.recipe.heat_to
-  })
+  Cycle.run_round.calls.count(call => call.result is some(round) and round.is_really_hot(setup))
+}
+
+spec fn Round.is_really_hot(self, setup: Setup) -> Bool {
+  match setup.source {
+    :cooker(conditions) =>
+      @actual is some(actual) and actual + conditions.noise >= setup.recipe.heat_to
+    :log(log) => log.rounds.get(@number - 1) is some(logged)
+      and at_least(honest_only(logged, setup.culprit?.id), setup.recipe.heat_to) >= 2
+  }
 }

@@ -1,7 +1,7 @@
 // The text that the command prints.
 import ./controller { Controller }
 import ./cook { Flag, Verdict }
-import ./cycle { Outcome, Round, Setup }
+import ./cycle { Conduct, Outcome, Round, Setup }
 import ./readings { Id, Readings, Temperature, letters, median }
 
 const ids: [Id; 4] = [0, 1, 2, 3]
@@ -23,10 +23,17 @@ fn verdict_text(verdict: Verdict) -> Text {
   }
 }
 
+fn description(conduct: Conduct) -> Str {
+  match conduct {
+    :as_logged => "as logged"
+    :broken(fault) => fault.description
+  }
+}
+
 pub fn outcome_line(number: Int, setup: Setup, outcome: Outcome) -> Text {
   honest = honest_ids(setup.culprit?.id).map(id => letters[id]).join(" ")
   blame = if setup.culprit is some(culprit) {
-    "{letters[culprit.id]} was {culprit.fault.description}"
+    "{letters[culprit.id]} was {description(culprit.conduct)}"
   } else {
     "no fault"
   }

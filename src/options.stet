@@ -2,7 +2,7 @@
 import cli
 import random { Rng }
 import ./cooker { Noise }
-import ./cycle { Culprit, Outage, Setup }
+import ./cycle { Conditions, Culprit, Outage, Setup, Source }
 import ./fault { Fault }
 import ./readings { Id, letters }
 import ./recipe { Recipe }
@@ -49,16 +49,18 @@ pub Options is cli.Cli {
 }
 
 pub fn Options.setup(self, recipe: Recipe, edit rng: Rng) -> Setup {
-  claim result.recipe == recipe and result.noise == @noise and result.outages == @outages
+  claim result.recipe == recipe
+    and result.source == :cooker(Conditions { noise: @noise, outages: @outages })
 
   // There's a faulty controller unless the user said not, and it's the one that they chose.
   claim (result.culprit is none) == @healthy
   claim if @faulty is some(letter) { result.culprit?.id == letter.id }
-  claim if @fault is some(fault) { result.culprit?.fault == fault }
+  claim if @fault is some(fault) { result.culprit?.conduct == :broken(fault) }
 
   // Both are drawn even if they aren't needed, so that a seed's noise is the same for every fault.
   drawn_id = rng.below(4)
   drawn_fault = Fault.all[rng.below(Fault.all.size)]
-  culprit = Culprit { id: @faulty?.id else drawn_id, fault: @fault else drawn_fault }
-  Setup { recipe, culprit: if @healthy { none } else { culprit }, noise: @noise, outages: @outages }
+  culprit = Culprit { id: @faulty?.id else drawn_id, conduct: :broken(@fault else drawn_fault) }
+  source: Source = :cooker(Conditions { noise: @noise, outages: @outages })
+  Setup { recipe, culprit: if @healthy { none } else { culprit }, source }
 }
