@@ -1,27 +1,31 @@
 // cook RECIPE [OPTIONS]
 //
 // Exits with 0 once the cycles have run, whatever their verdicts, with 2 for a bad command line or
-// recipe, with 101 if output was lost, and with 141 if its reader went away.
+// file, with 101 if output was lost, and with 141 if its reader went away.
 import cli
 import io
 import random
 import system
 import ./cycle
 import ./display
-import ./options { Options }
-import ./recipe { InvalidRecipe, Recipe }
+import ./logbook { InvalidLog }
+import ./options { Inputs, Options }
+import ./recipe { InvalidRecipe }
 
 spec fn cycles_passed() -> Int {
   cycle.run.calls.count(call => call.result?.verdict == :passed)
 }
 
-fn run_cycles(options: Options, chosen: Recipe) {
+fn run_cycles(options: Options, inputs: Inputs) {
+  proved require options.fits(inputs)
+
   // Each cycle is cooked to the chosen recipe, and its line is made from its own outcome.
   claim if succeeds { cycle.run.calls.size == options.cycles }
   claim before cycle.run(setup) {
-    setup.recipe == chosen
-      and last Options.setup(given) returned made
+    setup.recipe == inputs.recipe
+      and last Options.setup(given, files) returned made
       and given == options
+      and files == inputs
       and made == setup
   }
 
@@ -57,7 +61,7 @@ fn run_cycles(options: Options, chosen: Recipe) {
   var passed = 0
   for number in 1..=options.cycles {
     var rng = random.stream(options.seed, number)
-    setup = options.setup(chosen, edit rng)
+    setup = options.setup(inputs, edit rng)
     if options.trace { Console.print(display.trace_heading()) }
     outcome = cycle.run(setup, edit rng, round => {
       if options.trace { Console.print(display.trace_line(round)) }
@@ -76,24 +80,53 @@ fn run_cycles(options: Options, chosen: Recipe) {
   }
 }
 
-fn main() -> u8 {
-  claim before run_cycles(options, chosen) {
-    cli.read<Options> returned options and recipe.parse returned chosen
+// A byte that isn't UTF-8 does no harm in a comment, and anywhere else it's refused with its line.
+fn read_leniently(path: Path) -> Text { io.read(path).utf8_lossy() }
+
+fn read_inputs(options: Options) -> Inputs {
+  claim if succeeds { options.fits(result) and recipe.parse returned result.recipe }
+  claim if succeeds and result.log is some(log) { logbook.parse returned log.value }
+
+  // It only fails if a file can't be read, or is refused.
+  claim fails
+    == (io.read_text failed _
+      or io.read failed _
+      or recipe.parse failed _
+      or logbook.parse failed _)
+
+  var inputs = Inputs { recipe: recipe.parse(io.read_text(options.recipe.path())), log: none }
+  if options.log is some(file) {
+    inputs.log = Frozen.of(logbook.parse(read_leniently(file.path()), options.faulty?.id))
   }
 
-  // Once a recipe has been accepted, the cycles are run, and only a failed write spoils the exit
+  inputs
+}
+
+fn refuse_line(file: Str, line_number: Int, message: Str) -> u8 {
+  io.report(2, "cook: {file} line {line_number}: {system.unquoted_line(message)}")
+}
+
+fn main() -> u8 {
+  claim before run_cycles(options, inputs) {
+    cli.read<Options> returned options and read_inputs(options) returned inputs
+  }
+
+  // Once the files have been accepted, the cycles are run, and only a failed write spoils the exit
   // code.
-  claim run_cycles.calls.size == Int(recipe.parse returned _)
+  claim run_cycles.calls.size == Int(read_inputs returned _)
   claim if run_cycles called { (result == 0) == (run_cycles returned _) }
 
   // Repeats are refused, so that `--faulty A --faulty B` can't seem to make two controllers faulty.
   options = cli.read<Options>("cook", reject_repeats: true) catch e { return cli.report(e) }
-  text = io.read_text(options.recipe.path()) catch e { return io.report(2, "cook: {e}") }
-  chosen = recipe.parse(text) catch InvalidRecipe { line_number, problem } {
-    return io.report(2, "cook: recipe line {line_number}: {system.unquoted_line(problem.message)}")
+  inputs = read_inputs(options) catch e {
+    return match e {
+      io.Error(reason) => io.report(2, "cook: {reason}")
+      InvalidRecipe(bad) => refuse_line("recipe", bad.line_number, bad.problem.message)
+      InvalidLog(bad) => refuse_line("log", bad.line_number, bad.problem.message())
+    }
   }
 
-  run_cycles(options, chosen) catch e {
+  run_cycles(options, inputs) catch e {
     return if e.reason is :closed { 141 } else { io.report(101, "cook: output was lost: {e}") }
   }
 

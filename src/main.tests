@@ -7,8 +7,14 @@ const tuna = """
   cool to 40.0 within 30 rounds
   """
 
+const quick = """
+  heat to 116.0 within 3 rounds
+  hold for 2 rounds within 4 rounds
+  cool to 40.0 within 3 rounds
+  """
+
 fn with_tool(scene: fn()) {
-  scenarios.run(main, autostart: false, files: [("tuna", tuna)], scene)
+  scenarios.run(main, autostart: false, files: [("tuna", tuna), ("recipe.txt", quick)], scene)
 }
 
 fn printed(lines: [Str]) -> CommandResult { CommandResult { stdout: lines.join("\n") + "\n" } }
@@ -140,6 +146,10 @@ test "a bad option is refused" with scenarios {
       ("--explain 0", "--explain must be at least 1"),
       ("--healthy --faulty A", "--healthy can't go with --faulty or --fault"),
       ("--healthy --fault hot", "--healthy can't go with --faulty or --fault"),
+      ("--log log.csv --noise 0.5", "--log can't go with --noise"),
+      ("--log log.csv --outage 1-2", "--log can't go with --outage"),
+      ("--log log.csv --fault hot", "with --log, --fault needs --faulty"),
+      ("--log log.csv --log log.csv", "--log was given twice"),
     ] {
       expect run_command("tuna {arguments}") == refused("{message} (see --help)")
     }
@@ -252,6 +262,125 @@ test "a round that the cycle doesn't reach isn't explained" with scenarios {
     expect run_command("tuna --healthy --noise 0 --explain 94").stdout.contains("D in round 94:")
     expect run_command("tuna --healthy --noise 0 --explain 95")
       == printed(["cycle 1: PASSED by A B C D in round 94, held 55 of 55; no fault"])
+  })
+}
+
+test "a spreadsheet's log is replayed as far as its verdict" with scenarios {
+  with_tool(() => {
+    log = """
+      \u{feff}round,A,B,C,D
+      # batch 12
+
+      1, 20.1, 19.8, 20, 20.3
+      2,116.2,115.9,116.0,116.4
+      3,117.0,117.1,116.9,117.2
+      4,115.9,115.8,116.3,116.1
+      5,116.0,116.0,115.9,116.5
+      6,80.0,80.1,79.9,80.2
+      7,40.0,40.5,39.8,40.3
+      8,30.0,30.0,30.0,30.0
+      """
+    write_file("log.csv", "{log}\n".replace("\n", "\r\n"))
+    expect run_command("recipe.txt --log log.csv --trace") == printed([
+      "round actual      A      B      C      D median   held  stage    valves",
+      "    1      -   20.1   19.8   20.0   20.3   20.0      0  heating  steam",
+      "    2      -  116.2  115.9  116.0  116.4  116.0      0  holding  steam",
+      "    3      -  117.0  117.1  116.9  117.2  117.0      1  holding  steam",
+      "    4      -  115.9  115.8  116.3  116.1  115.9      1  holding  steam",
+      "    5      -  116.0  116.0  115.9  116.5  116.0      2  cooling  water",
+      "    6      -   80.0   80.1   79.9   80.2   80.0      2  cooling  water",
+      "    7      -   40.0   40.5   39.8   40.3   40.0      2  done     shut",
+      "cycle 1: PASSED by A B C D in round 7, held 2 of 2; no fault",
+    ])
+  })
+}
+
+test "a faulty controller is as logged, gaps and all, until the log ends" with scenarios {
+  with_tool(() => {
+    write_file(
+      "log.csv",
+      """
+        round,A,B,C,D
+        1,116.1,116.2,116.3,116.0
+        2,115.9,,116.1,116.2
+        3,117.0,-999.9,117.1,117.2
+        4,117.0,9999.9,117.1,117.2
+        5,90.0,,90.1,90.2
+        """,
+    )
+    expect run_command("recipe.txt --log log.csv --faulty B --trace") == printed([
+      "round actual      A      B      C      D median   held  stage    valves",
+      "    1      -  116.1  116.2  116.3  116.0  116.1      0  holding  steam",
+      "    2      -  115.9      -  116.1  116.2  116.1      1  holding  steam",
+      "    3      -  117.0 -999.9  117.1  117.2  117.0      2  cooling  water",
+      "    4      -  117.0 9999.9  117.1  117.2  117.1      2  cooling  water",
+      "    5      -   90.0      -   90.1   90.2   90.1      2  done     shut",
+      "cycle 1: FLAGGED (log ended) by A C D in round 5, held 2 of 2; B was as logged",
+    ])
+  })
+}
+
+test "a fault acts on the logged readings, and each cycle starts the log afresh" with scenarios {
+  with_tool(() => {
+    write_file(
+      "log.csv",
+      """
+        round,A,B,C,D
+        1,115.9,90.0,90.0,116.0
+        2,115.9,116.0,90.0,116.1
+        3,115.9,116.0,,116.1
+        4,117.0,117.0,117.0,117.0
+        5,40.0,39.9,40.0,40.1
+        """,
+    )
+    expect run_command("recipe.txt --log log.csv --faulty C --fault hot --cycles 2 --trace")
+      == printed([
+        "round actual      A      B      C      D median   held  stage    valves",
+        "    1      -  115.9   90.0  120.0  116.0  115.9      0  heating  steam",
+        "    2      -  115.9  116.0  120.0  116.1  116.0      0  holding  steam",
+        "    3      -  115.9  116.0      -  116.1  116.0      1  holding  steam",
+        "    4      -  117.0  117.0  147.0  117.0  117.0      2  cooling  water",
+        "    5      -   40.0   39.9   70.0   40.1   40.0      2  done     shut",
+        "cycle 1: PASSED by A B D in round 5, held 2 of 2; C was lying hot",
+        "round actual      A      B      C      D median   held  stage    valves",
+        "    1      -  115.9   90.0  120.0  116.0  115.9      0  heating  steam",
+        "    2      -  115.9  116.0  120.0  116.1  116.0      0  holding  steam",
+        "    3      -  115.9  116.0      -  116.1  116.0      1  holding  steam",
+        "    4      -  117.0  117.0  147.0  117.0  117.0      2  cooling  water",
+        "    5      -   40.0   39.9   70.0   40.1   40.0      2  done     shut",
+        "cycle 2: PASSED by A B D in round 5, held 2 of 2; C was lying hot",
+        "2 passed, 0 flagged",
+      ])
+  })
+}
+
+test "a log is checked whole, and each mistake has its own message" with scenarios {
+  with_tool(() => {
+    log = "round,A,B,C,D\n1,116,116,116,116\n2,117,,117,117\n3,117,117,117,117\n4,30,30,30,30\n\n"
+    degrees = "degrees run from -999.9 to 9999.9, with at most one decimal place"
+    for (text, message) in [
+      (log + "5,25,25,,25\n", "7: C's reading is empty, which needs --faulty C"),
+      (log + "5,25,25,25,25.25\n", "7: D's reading is wrong: {degrees}"),
+      (log + "6,25,25,25,25\n", "7: expected round 5"),
+      (log + "5,25\n", "7: expected five fields: the round, and the readings of A, B, C and D"),
+      (log.replace("round", "minute"), "1: expected the heading `round,A,B,C,D`"),
+    ] {
+      write_file("log.csv", text)
+      expect run_command("recipe.txt --log log.csv --faulty B --trace")
+        == refused("log line {message}")
+    }
+
+    expect run_command("recipe.txt --log missing") == refused("\"missing\": no such file or folder")
+  })
+}
+
+test "a byte that isn't UTF-8 is allowed only in a log's comments" with scenarios {
+  with_tool(() => {
+    write_file("log.csv", concat(["round,A,B,C,D\n1,20,20,20,20 # ", [0xb0], "C\n"]))
+    expect run_command("recipe.txt --log log.csv --healthy")
+      == printed(["cycle 1: FLAGGED (log ended) by A B C D in round 1, held 0 of 2; no fault"])
+    write_file("log.csv", concat(["round,A,B,C,D\n1,20,20,20,20", [0xb0], "\n"]))
+    expect run_command("recipe.txt --log log.csv").stderr.starts_with("cook: log line 2: D's")
   })
 }
 

@@ -2,20 +2,23 @@
 import cli
 import random { Rng }
 import ./cooker { Noise }
-import ./cycle { Conditions, Culprit, Outage, Setup, Source }
+import ./cycle { Conditions, Conduct, Culprit, Outage, Setup, Source }
 import ./fault { Fault }
+import ./logbook { Logbook }
 import ./readings { Id, letters }
 import ./recipe { Recipe }
 
+const default_noise: Noise = 0.5
+
 type Count = Int where it >= 1
 
-data Letter { id: Id }
+pub data Letter { id: Id }
 
-Letter is Shown {
+pub Letter is Shown {
   fn text(self) -> Text { letters[@id] }
 }
 
-Letter is FromText {
+pub Letter is FromText {
   misfit = "must be A, B, C or D"
 
   fn read(text: Str) -> Letter? {
@@ -31,36 +34,70 @@ pub data Options {
   faulty: Letter?,        // which controller is faulty, or else one is drawn for each cycle
   fault: Fault?,          // how it misbehaves, or else a fault is drawn for each cycle
   healthy: Bool,          // make no controller faulty
-  noise: Noise = 0.5,     // the most degrees that an honest sensor is off by
+  noise: Noise?,          // the most degrees that an honest sensor is off by, or else 0.5
   outages: List<Outage>,  // cut the steam for these rounds of each cycle
+  log: cli.File?,         // replay these readings in place of the cooker, and draw no fault
   trace: Bool,            // print a line for each round
   explain: Count?,        // show what each honest controller heard in this round
 }
   where not healthy or (faulty is none and fault is none),
-    "--healthy can't go with --faulty or --fault"
+    "--healthy can't go with --faulty or --fault",
+    log is none or noise is none, "--log can't go with --noise",
+    log is none or outages.is_empty(), "--log can't go with --outage",
+    log is none or fault is none or faulty is not none, "with --log, --fault needs --faulty"
 
 pub Options is cli.Cli {
   recipe as "RECIPE"
   explain as "--explain ROUND"
   faulty as "--faulty LETTER"
   fault as "--fault"
+  log as "--log FILE"
   noise as "--noise DEGREES"
   outages as "--outage FIRST-LAST"
 }
 
-pub fn Options.setup(self, recipe: Recipe, edit rng: Rng) -> Setup {
-  claim result.recipe == recipe
-    and result.source == :cooker(Conditions { noise: @noise, outages: @outages })
+// What's in the files that the options name.
+pub data Inputs { recipe: Recipe, log: Frozen<Logbook>? }
 
-  // There's a faulty controller unless the user said not, and it's the one that they chose.
-  claim (result.culprit is none) == @healthy
+// Whether these could have been read for these options.
+pub spec fn Options.fits(self, inputs: Inputs) -> Bool {
+  (inputs.log is none) == (@log is none)
+    and if inputs.log is some(log) { log.faulty == @faulty?.id }
+}
+
+pub fn Options.setup(self, inputs: Inputs, edit rng: Rng) -> Setup {
+  proved require @fits(inputs)
+  claim result.recipe == inputs.recipe
+  claim match result.source {
+    :cooker(conditions) =>
+      @log is none and conditions.noise == (@noise else 0.5) and conditions.outages == @outages
+    :log(log) => inputs.log == log
+  }
+
+  // There's a faulty controller unless the user said not, or named none for a replay. It's the one
+  // that they chose.
+  claim (result.culprit is none) == (@healthy or (@log is not none and @faulty is none))
   claim if @faulty is some(letter) { result.culprit?.id == letter.id }
   claim if @fault is some(fault) { result.culprit?.conduct == :broken(fault) }
+  claim if result.culprit is some(culprit) {
+    (culprit.conduct is :as_logged) == (@log is not none and @fault is none)
+  }
 
   // Both are drawn even if they aren't needed, so that a seed's noise is the same for every fault.
   drawn_id = rng.below(4)
   drawn_fault = Fault.all[rng.below(Fault.all.size)]
-  culprit = Culprit { id: @faulty?.id else drawn_id, conduct: :broken(@fault else drawn_fault) }
-  source: Source = :cooker(Conditions { noise: @noise, outages: @outages })
-  Setup { recipe, culprit: if @healthy { none } else { culprit }, source }
+  id = if @healthy or @log is not none { @faulty?.id } else { some(@faulty?.id else drawn_id) }
+  conduct = @conduct(drawn_fault)
+  source: Source = if inputs.log is some(log) {
+    :log(log)
+  } else {
+    :cooker(Conditions { noise: @noise else default_noise, outages: @outages })
+  }
+
+  Setup { recipe: inputs.recipe, culprit: id.map(liar => Culprit { id: liar, conduct }), source }
+}
+
+fn Options.conduct(self, drawn: Fault) -> Conduct {
+  if @fault is some(fault) { return :broken(fault) }
+  if @log is none { :broken(drawn) } else { :as_logged }
 }
