@@ -1,0 +1,32 @@
+// A value for each round, which is set a range at a time. Neither setting nor reading takes time
+// for the length of a range, or for the other ranges that overlap it.
+import sorted { SortedMap }
+import ./recipe { Rounds }
+
+pub type Timeline<T: Plain + Equal> {
+  // Each run of rounds is kept under its last round, and starts just after the run before it.
+  runs: SortedMap<Int, T?>,
+}
+  claim @runs.is_valid()
+
+pub fn Timeline.new<T: Plain + Equal>() -> Timeline<T> {
+  claim every round: Int { result.at(round) is none }
+
+  Timeline { runs: SortedMap.new() }
+}
+
+pub fn Timeline.at<T: Plain + Equal>(self, round: Int) -> T? {
+  var later = @runs.iter().at_least(round)
+  (try later.next()).value
+}
+
+pub fn Timeline.set<T: Plain + Equal>(edit self, first: Rounds, last: Rounds, value: T) {
+  require first <= last
+  claim every round: Int {
+    @at(round) == if first <= round <= last { some(value) } else { (old self).at(round) }
+  }
+
+  _ = @runs.put(first - 1, @at(first - 1))
+  _ = @runs.put(last, value)
+  @runs.remove_range(first, last)
+}
