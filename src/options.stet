@@ -7,6 +7,7 @@ import ./fault { Fault }
 import ./logbook { Logbook }
 import ./readings { Id, letters }
 import ./recipe { Recipe }
+import ./syntax { read_letter }
 
 const default_noise: Noise = 0.5
 
@@ -21,9 +22,7 @@ pub Letter is Shown {
 pub Letter is FromText {
   misfit = "must be A, B, C or D"
 
-  fn read(text: Str) -> Letter? {
-    Letter { id: try letters.find_where(letter => letter.equals_no_case_ascii(text)) }
-  }
+  fn read(text: Str) -> Letter? { Letter { id: try read_letter(text) } }
 }
 
 // Simulates four controllers, one of them faulty, and prints each cooking cycle's verdict.

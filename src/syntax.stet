@@ -1,5 +1,5 @@
-// What the recipe, the log and the script have in common as text.
-import ./readings { Temperature }
+// The pieces of text that the options, the recipe, the log and the script have in common.
+import ./readings { Id, Temperature, letters }
 
 pub data Line { number: Int, text: Str }
 
@@ -13,6 +13,10 @@ pub fn filled_lines(text: Str) -> List<Line> {
   }
 
   lines
+}
+
+pub fn read_letter(word: Str) -> Id? {
+  try letters.find_where(letter => letter.equals_no_case_ascii(word))
 }
 
 pub const degrees_rule = "degrees run from -999.9 to 9999.9, with at most one decimal place"

@@ -1,0 +1,119 @@
+// What a scripted controller sends, and the text that a user writes it in.
+import ./readings { Id, Temperature }
+import ./recipe { Rounds }
+import ./syntax { degrees_rule, filled_lines, read_degrees, read_letter }
+import ./timeline { Timeline }
+
+// The values that it sends to each peer in a round: its own reading, and each entry of its relay.
+pub type Topic = report | relay(Id)
+pub type Audience = all | only(Id)
+pub type Lie = says(Temperature) | adds(Temperature) | lost
+
+// One line of a script.
+pub data Cue { first: Rounds, last: Rounds, topic: Topic, audience: Audience, lie: Lie }
+  where first <= last
+
+pub type Script {
+  pub readonly cues: List<Cue>,
+
+  // The lies in those cues, by topic and then by peer, so that a round needn't search them all.
+  lies: [[Timeline<Lie>; 4]; 5],
+}
+  claim every topic: Topic {
+    every peer in 0..4 {
+      every round: Int {
+        @lies[slot(topic)][peer].at(round) == last_lie(@cues, topic, peer, round)
+      }
+    }
+  }
+
+table slot(topic: Topic) -> Int {
+  :relay(source) => source
+  :report        => 4
+}
+
+// The lie of the last line that covers this value, to this peer, in this round.
+pub spec fn last_lie(cues: [Cue], topic: Topic, peer: Id, round: Int) -> Lie? {
+  cue = try cues.last()
+  is_for_peer = cue.audience == :all or cue.audience == :only(peer)
+  if cue.topic == topic and is_for_peer and cue.first <= round <= cue.last { return cue.lie }
+  last_lie(cues[..cues.size - 1], topic, peer, round)
+}
+
+fn Script.empty() -> Script { Script { cues: [], lies: [[Timeline<Lie>.new(); 4]; 5] } }
+
+fn Script.add(edit self, cue: Cue) {
+  claim @cues == old @cues + [cue]
+
+  @cues.push(cue)
+  for peer in 0..4 {
+    if cue.audience is :only(id) and id != peer { continue }
+    @lies[slot(cue.topic)][peer].set(cue.first, cue.last, cue.lie)
+  }
+}
+
+pub table Problem | message: Str {
+  expected_cue    | "expected `ROUNDS report to PEER LIE` or `ROUNDS relay SOURCE to PEER LIE`"
+  bad_rounds      | "the rounds are one such as 30 or a rising range such as 30-37, from 1 to 2^63 - 1"
+  bad_source      | "a source is A, B, C or D"
+  bad_peer        | "a peer is A, B, C, D or all"
+  faulty_source   | "the source can't be the faulty controller, whose own reading is its report"
+  faulty_peer     | "the peer can't be the faulty controller"
+  expected_lie    | "expected `says DEGREES`, `adds DEGREES` or `lost` after the peer"
+  bad_degrees     | degrees_rule
+}
+
+pub data InvalidScript { line_number: Int, problem: Problem }
+
+pub fn parse(text: Str, faulty: Id) -> Script {
+  var script = Script.empty()
+  for line in filled_lines(text) {
+    cue = parse_cue(line.text.lower_ascii().words().list(), faulty) catch problem {
+      fail InvalidScript { line_number: line.number, problem }
+    }
+
+    script.add(cue)
+  }
+
+  script
+}
+
+fn parse_cue(words: [Str], faulty: Id) -> Cue {
+  (topic, rest) = match words {
+    [_, "report", "to", _, ..] => (Topic.report, words[3..])
+    [_, "relay", source, "to", _, ..] => (parse_source(source, faulty), words[4..])
+    else => fail Problem.expected_cue
+  }
+
+  (first, last) = read_rounds(words[0]) else fail Problem.bad_rounds
+  Cue { first, last, topic, audience: parse_peer(rest[0], faulty), lie: parse_lie(rest[1..]) }
+}
+
+fn read_rounds(word: Str) -> (Rounds, Rounds)? {
+  (from, to) = word.cut('-')
+  first = try Rounds.of(try from.parse_digits(10))
+  last = try Rounds.of(try (to else from).parse_digits(10))
+  if first <= last { (first, last) } else { none }
+}
+
+fn parse_source(word: Str, faulty: Id) -> Topic {
+  source = read_letter(word) else fail Problem.bad_source
+  if source == faulty { fail Problem.faulty_source }
+  :relay(source)
+}
+
+fn parse_peer(word: Str, faulty: Id) -> Audience {
+  if word == "all" { return :all }
+  peer = read_letter(word) else fail Problem.bad_peer
+  if peer == faulty { fail Problem.faulty_peer }
+  :only(peer)
+}
+
+fn parse_lie(words: [Str]) -> Lie {
+  match words {
+    ["says", degrees] => :says(read_degrees(degrees) else fail Problem.bad_degrees)
+    ["adds", degrees] => :adds(read_degrees(degrees) else fail Problem.bad_degrees)
+    ["lost"] => :lost
+    else => fail Problem.expected_lie
+  }
+}
