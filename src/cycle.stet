@@ -8,9 +8,10 @@ import ./fault { Fault, Situation }
 import ./logbook { Logbook }
 import ./readings { Id, Readings, Temperature, at_least, at_most, median }
 import ./recipe { Recipe, Rounds }
+import ./script { Script }
 
 // With `as_logged`, it follows the rules, and only its readings may be wrong or empty.
-pub type Conduct = as_logged | broken(Fault)
+pub type Conduct = as_logged | broken(Fault) | scripted(Frozen<Script>)
 
 // The faulty controller, and what's wrong with it.
 pub data Culprit { id: Id, conduct: Conduct }
@@ -239,6 +240,7 @@ fn Culprit.attack(self, now: Situation, edit rng: Rng) -> Attack {
   match @conduct {
     :as_logged => Attack {}
     :broken(fault) => fault.attack(@id, now, edit rng)
+    :scripted(script) => script.attack(@id, now)
   }
 }
 

@@ -1,11 +1,47 @@
 import ./logbook
-import ./readings { per_controller }
+import ./readings { letters, per_controller }
 import ./samples { tuna }
 
 const healthy = Setup { recipe: tuna, culprit: none, source: :cooker(Conditions { noise: 0.0 }) }
 
 fn toy(noise: Noise, outages: List<Outage> = []) -> Source {
   :cooker(Conditions { noise, outages })
+}
+
+type Early = Int where 1 <= it <= 8
+type Tenths = Int where -9999 <= it <= 99999
+type DrawnLie = says(Tenths) | adds(Tenths) | lost
+
+// A line that's valid for any liar. A source that's the liar means its report, and a peer that's
+// the liar means all.
+data DrawnLine { first: Early, last: Int, source: Id, peer: Id, lie: DrawnLie } where first <= last
+
+// A Culprit can't be generated, since only the parser makes a Script.
+type DrawnConduct = as_logged | broken(Fault) | scripted(List<DrawnLine>)
+data Drawn { id: Id, conduct: DrawnConduct }
+
+fn DrawnLine.text(self, liar: Id) -> Text {
+  topic = if @source == liar { "report" } else { "relay {letters[@source]}" }
+  peer = if @peer == liar { "all" } else { letters[@peer] }
+  lie = match @lie {
+    :says(tenths) => "says {Temperature.units(tenths)}"
+    :adds(tenths) => "adds {Temperature.units(tenths)}"
+    :lost => "lost"
+  }
+
+  "{@first}-{@last} {topic} to {peer} {lie}"
+}
+
+fn Drawn.culprit(self) -> Culprit {
+  conduct: Conduct = match @conduct {
+    :as_logged => :as_logged
+    :broken(fault) => :broken(fault)
+    :scripted(lines) => {
+      :scripted(Frozen.of(script.parse(lines.map(line => line.text(@id)).join("\n"), @id)))
+    }
+  }
+
+  Culprit { id: @id, conduct }
 }
 
 fn ending(setup: Setup, seed: Int = 1) -> (Verdict, Int, Int) {
@@ -27,7 +63,8 @@ test "with exact sensors, no fault changes a cycle at all" {
   expect ending(Setup { ..healthy, culprit }) == ending(healthy)
 }
 
-test "with ordinary noise, no fault spoils a good batch" (culprit: Culprit, seed: Int) {
+test "with ordinary noise, no fault spoils a good batch" (drawn: Drawn, seed: Int) {
+  culprit = drawn.culprit()
   expect ending(Setup { ..healthy, culprit, source: toy(0.5) }, seed).0 == :passed
 }
 
@@ -37,7 +74,8 @@ test "a short outage delays the batch" {
   expect verdict == :passed and round > 94 and held == 55
 }
 
-test "no fault hides a long outage" (culprit: Culprit?, seed: Int) {
+test "no fault hides a long outage" (drawn: Drawn?, seed: Int) {
+  culprit = drawn.map(liar => liar.culprit())
   setup = Setup { ..healthy, culprit, source: toy(0.5, [Outage { first: 30, last: 50 }]) }
   expect ending(setup, seed).0 == :flagged(:held_too_little)
 }
@@ -69,10 +107,11 @@ test "an outage includes its first and last rounds" {
 }
 
 test "hold time is earned only while the cooker is really hot, to within the noise" (
-  culprit: Culprit?,
+  drawn: Drawn?,
   noise: Noise,
   seed: Int,
 ) {
+  culprit = drawn.map(liar => liar.culprit())
   setup = Setup { ..healthy, culprit, source: toy(noise, [Outage { first: 30, last: 37 }]) }
   var rng = random.new(seed), held = 0
   _ = run(setup, edit rng, round => {
@@ -91,7 +130,8 @@ fn sensor_errors(round: Round) -> List<Temperature> {
   round.sensed.map(reading => (reading else panic("a sensor always reads")) - actual(round))
 }
 
-test "each round's sensor errors are the same for every fault" (culprit: Culprit, seed: Int) {
+test "each round's sensor errors are the same for every fault" (drawn: Drawn, seed: Int) {
+  culprit = drawn.culprit()
   plain = watched(Setup { ..healthy, source: toy(0.5) }, seed)
   faulty = watched(Setup { ..healthy, culprit, source: toy(0.5) }, seed)
 
@@ -100,10 +140,11 @@ test "each round's sensor errors are the same for every fault" (culprit: Culprit
 }
 
 test "each round is shown once and in order, and the last has the verdict" (
-  culprit: Culprit?,
+  drawn: Drawn?,
   noise: Noise,
   seed: Int,
 ) {
+  culprit = drawn.map(liar => liar.culprit())
   setup = Setup { ..healthy, culprit, source: toy(noise) }
   rounds = watched(setup, seed)
   (verdict, last_round, _) = ending(setup, seed)
@@ -173,11 +214,12 @@ table Borderline | degrees: Temperature {
 }
 
 test "a replay's lists have each round's honest readings, whatever the fault" (
-  culprit: Culprit,
+  drawn: Drawn,
   first: [Borderline; 4],
   rest: List<([Borderline; 4], Bool)>,
   seed: Int,
 ) {
+  culprit = drawn.culprit()
   logged = ([(first, false)] + rest).map(((row, has_gap)) => {
     per_controller(id => if has_gap and id == culprit.id { none } else { some(row[id].degrees) })
   })
@@ -188,8 +230,58 @@ test "a replay's lists have each round's honest readings, whatever the fault" (
     list = round.cluster.witness().list
     expect round.actual is none
     for id in 0..4 {
-      is_true = id != culprit.id or culprit.conduct is :as_logged or logged[at][id] is none
+      is_true = id != culprit.id or match culprit.conduct {
+        :as_logged => true
+        :broken(_) => logged[at][id] is none
+        :scripted(_) => false
+      }
+
       if is_true { expect list[id] == logged[at][id] }
+    }
+  }
+}
+
+// What the liar tells each peer of each controller's reading. Each line overwrites the earlier
+// ones.
+fn modeled_stories(lines: [DrawnLine], liar: Id, round: Int, truth: Readings) -> [Readings; 4] {
+  var told = [truth; 4]
+  for line in lines.filter(each_line => each_line.first <= round <= each_line.last) {
+    for peer in 0..4 {
+      if line.peer != liar and line.peer != peer { continue }
+      told[peer][line.source] = match line.lie {
+        :says(tenths) => Temperature.units(tenths)
+        :adds(tenths) => truth[line.source].map(reading => reading + Temperature.units(tenths))
+        :lost => none
+      }
+    }
+  }
+
+  told
+}
+
+test "the honest controllers hear what the script says from the liar, and the truth from each other" (
+  liar: Id,
+  lines: List<DrawnLine>,
+  gaps: [Bool; 8],
+) {
+  culprit = Drawn { id: liar, conduct: :scripted(lines) }.culprit()
+  logged = List.filled_by(8, at => per_controller(id => {
+    if gaps[at] and id == liar { none } else { some(Temperature.units(200 + 10 * at + id)) }
+  }))
+
+  source = each(replay(logged, culprit).source, toy(0.5))
+  rounds = watched(Setup { recipe: tuna, culprit, source }, 1)
+  expect rounds.size >= 8
+  for round in rounds {
+    told = modeled_stories(lines, liar, round.number, round.sensed)
+    honest = round.cluster.controllers.filter(controller => controller.id != liar)
+    for receiver in honest {
+      expect receiver.heard[liar] == told[receiver.id][liar]
+      for sender in honest {
+        expect receiver.relays[liar][sender.id] == told[receiver.id][sender.id]
+        expect receiver.heard[sender.id] == round.sensed[sender.id]
+        if sender.id != receiver.id { expect receiver.relays[sender.id] == sender.heard }
+      }
     }
   }
 }

@@ -27,6 +27,7 @@ fn description(conduct: Conduct) -> Str {
   match conduct {
     :as_logged => "as logged"
     :broken(fault) => fault.description
+    :scripted(_) => "scripted"
   }
 }
 

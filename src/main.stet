@@ -11,6 +11,7 @@ import ./display
 import ./logbook { InvalidLog }
 import ./options { Inputs, Options }
 import ./recipe { InvalidRecipe }
+import ./script { InvalidScript }
 
 spec fn cycles_passed() -> Int {
   cycle.run.calls.count(call => call.result?.verdict == :passed)
@@ -86,17 +87,24 @@ fn read_leniently(path: Path) -> Text { io.read(path).utf8_lossy() }
 fn read_inputs(options: Options) -> Inputs {
   claim if succeeds { options.fits(result) and recipe.parse returned result.recipe }
   claim if succeeds and result.log is some(log) { logbook.parse returned log.value }
+  claim if succeeds and result.script is some(lies) { script.parse returned lies.value }
 
   // It only fails if a file can't be read, or is refused.
   claim fails
     == (io.read_text failed _
       or io.read failed _
       or recipe.parse failed _
-      or logbook.parse failed _)
+      or logbook.parse failed _
+      or script.parse failed _)
 
-  var inputs = Inputs { recipe: recipe.parse(io.read_text(options.recipe.path())), log: none }
+  var inputs = Inputs { recipe: recipe.parse(io.read_text(options.recipe.path())) }
   if options.log is some(file) {
     inputs.log = Frozen.of(logbook.parse(read_leniently(file.path()), options.faulty?.id))
+  }
+
+  if options.script is some(file) {
+    liar = options.faulty else panic("--script needs --faulty")
+    inputs.script = Frozen.of(script.parse(read_leniently(file.path()), liar.id))
   }
 
   inputs
@@ -123,6 +131,7 @@ fn main() -> u8 {
       io.Error(reason) => io.report(2, "cook: {reason}")
       InvalidRecipe(bad) => refuse_line("recipe", bad.line_number, bad.problem.message)
       InvalidLog(bad) => refuse_line("log", bad.line_number, bad.problem.message())
+      InvalidScript(bad) => refuse_line("script", bad.line_number, bad.problem.message)
     }
   }
 

@@ -7,6 +7,7 @@ import ./fault { Fault }
 import ./logbook { Logbook }
 import ./readings { Id, letters }
 import ./recipe { Recipe }
+import ./script { Script }
 import ./syntax { read_letter }
 
 const default_noise: Noise = 0.5
@@ -36,6 +37,7 @@ pub data Options {
   noise: Noise?,          // the most degrees that an honest sensor is off by, or else 0.5
   outages: List<Outage>,  // cut the steam for these rounds of each cycle
   log: cli.File?,         // replay these readings in place of the cooker, and draw no fault
+  script: cli.File?,      // what the faulty controller sends, in place of a fault
   trace: Bool,            // print a line for each round
   explain: Count?,        // show what each honest controller heard in this round
 }
@@ -43,7 +45,9 @@ pub data Options {
     "--healthy can't go with --faulty or --fault",
     log is none or noise is none, "--log can't go with --noise",
     log is none or outages.is_empty(), "--log can't go with --outage",
-    log is none or fault is none or faulty is not none, "with --log, --fault needs --faulty"
+    log is none or fault is none or faulty is not none, "with --log, --fault needs --faulty",
+    script is none or fault is none, "--script can't go with --fault",
+    script is none or faulty is not none, "--script needs --faulty"
 
 pub Options is cli.Cli {
   recipe as "RECIPE"
@@ -53,14 +57,16 @@ pub Options is cli.Cli {
   log as "--log FILE"
   noise as "--noise DEGREES"
   outages as "--outage FIRST-LAST"
+  script as "--script FILE"
 }
 
 // What's in the files that the options name.
-pub data Inputs { recipe: Recipe, log: Frozen<Logbook>? }
+pub data Inputs { recipe: Recipe, log: Frozen<Logbook>? = none, script: Frozen<Script>? = none }
 
 // Whether these could have been read for these options.
 pub spec fn Options.fits(self, inputs: Inputs) -> Bool {
-  (inputs.log is none) == (@log is none)
+  (inputs.script is none) == (@script is none)
+    and (inputs.log is none) == (@log is none)
     and if inputs.log is some(log) { log.faulty == @faulty?.id }
 }
 
@@ -78,15 +84,17 @@ pub fn Options.setup(self, inputs: Inputs, edit rng: Rng) -> Setup {
   claim (result.culprit is none) == (@healthy or (@log is not none and @faulty is none))
   claim if @faulty is some(letter) { result.culprit?.id == letter.id }
   claim if @fault is some(fault) { result.culprit?.conduct == :broken(fault) }
-  claim if result.culprit is some(culprit) {
+  claim if inputs.script is some(script) { result.culprit?.conduct == :scripted(script) }
+  claim if result.culprit is some(culprit) and @script is none {
     (culprit.conduct is :as_logged) == (@log is not none and @fault is none)
+      and culprit.conduct is not :scripted(_)
   }
 
   // Both are drawn even if they aren't needed, so that a seed's noise is the same for every fault.
   drawn_id = rng.below(4)
   drawn_fault = Fault.all[rng.below(Fault.all.size)]
   id = if @healthy or @log is not none { @faulty?.id } else { some(@faulty?.id else drawn_id) }
-  conduct = @conduct(drawn_fault)
+  conduct = @conduct(inputs, drawn_fault)
   source: Source = if inputs.log is some(log) {
     :log(log)
   } else {
@@ -96,7 +104,8 @@ pub fn Options.setup(self, inputs: Inputs, edit rng: Rng) -> Setup {
   Setup { recipe: inputs.recipe, culprit: id.map(liar => Culprit { id: liar, conduct }), source }
 }
 
-fn Options.conduct(self, drawn: Fault) -> Conduct {
+fn Options.conduct(self, inputs: Inputs, drawn: Fault) -> Conduct {
+  if inputs.script is some(script) { return :scripted(script) }
   if @fault is some(fault) { return :broken(fault) }
   if @log is none { :broken(drawn) } else { :as_logged }
 }

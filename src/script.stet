@@ -1,5 +1,9 @@
 // What a scripted controller sends, and the text that a user writes it in.
-import ./readings { Id, Temperature }
+import ./cluster { Attack }
+import ./controller { Relay, Report }
+import ./fault { Situation }
+import ./network { Fate, Interference }
+import ./readings { Id, Readings, Temperature, per_controller }
 import ./recipe { Rounds }
 import ./syntax { degrees_rule, filled_lines, read_degrees, read_letter }
 import ./timeline { Timeline }
@@ -38,6 +42,51 @@ pub spec fn last_lie(cues: [Cue], topic: Topic, peer: Id, round: Int) -> Lie? {
   is_for_peer = cue.audience == :all or cue.audience == :only(peer)
   if cue.topic == topic and is_for_peer and cue.first <= round <= cue.last { return cue.lie }
   last_lie(cues[..cues.size - 1], topic, peer, round)
+}
+
+// Whether `sent` is what a line with this lie makes of the truth, or is the truth if there's no
+// line.
+pub spec fn follows(sent: Temperature?, lie: Lie?, truth: Temperature?) -> Bool {
+  match lie {
+    none => sent == truth
+    some(:says(degrees)) => sent == degrees
+    some(:lost) => sent is none
+    some(:adds(shift)) => if truth is some(reading) {
+      sent is some(told) and told == reading + shift
+    } else {
+      sent is none
+    }
+  }
+}
+
+// Scripts only what the liar sends. It hears everything, and votes by the rules.
+pub fn Script.attack(self, liar: Id, now: Situation) -> Attack {
+  Attack {
+    reports: Interference { outgoing: per_controller(peer => @report(liar, peer, now)) },
+    relays: Interference { outgoing: per_controller(peer => @relay(peer, now)) },
+  }
+}
+
+fn Script.report(self, liar: Id, peer: Id, now: Situation) -> Fate<Report> {
+  reading = @sent(:report, peer, now.round, now.sensed[liar]) else return :lost
+  :replaced(Report { round: now.round, reading })
+}
+
+fn Script.relay(self, peer: Id, now: Situation) -> Fate<Relay> {
+  heard: Readings =
+    per_controller(source => @sent(:relay(source), peer, now.round, now.sensed[source]))
+  :replaced(Relay { round: now.round, heard })
+}
+
+fn Script.sent(self, topic: Topic, peer: Id, round: Int, truth: Temperature?) -> Temperature? {
+  claim follows(result, last_lie(@cues, topic, peer, round), truth)
+
+  lie = @lies[slot(topic)][peer].at(round) else return truth
+  match lie {
+    :says(degrees) => degrees
+    :adds(shift) => truth.map(reading => reading + shift)
+    :lost => none
+  }
 }
 
 fn Script.empty() -> Script { Script { cues: [], lies: [[Timeline<Lie>.new(); 4]; 5] } }
