@@ -1,6 +1,6 @@
 // A value for each round, which is set a range at a time. Neither setting nor reading takes time
 // for the length of a range, or for the other ranges that overlap it.
-import sorted { SortedMap }
+import sorted { Entry, SortedMap }
 import ./recipe { Rounds }
 
 pub type Timeline<T: Plain + Equal> {
@@ -15,9 +15,11 @@ pub fn Timeline.new<T: Plain + Equal>() -> Timeline<T> {
   Timeline { runs: SortedMap.new() }
 }
 
-pub fn Timeline.at<T: Plain + Equal>(self, round: Int) -> T? {
+pub fn Timeline.at<T: Plain + Equal>(self, round: Int) -> T? { (try @run_at(round)).value }
+
+fn Timeline.run_at<T: Plain + Equal>(self, round: Int) -> Entry<Int, T?>? {
   var later = @runs.iter().at_least(round)
-  (try later.next()).value
+  try later.next()
 }
 
 pub fn Timeline.set<T: Plain + Equal>(edit self, first: Rounds, last: Rounds, value: T) {
@@ -28,5 +30,7 @@ pub fn Timeline.set<T: Plain + Equal>(edit self, first: Rounds, last: Rounds, va
 
   _ = @runs.put(first - 1, @at(first - 1))
   _ = @runs.put(last, value)
-  @runs.remove_range(first, last)
+
+  // `remove_range` would take time for every block of the map, however few runs it removed.
+  while @run_at(first) is some(run) and run.key < last { _ = @runs.remove(run.key) }
 }

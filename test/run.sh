@@ -53,6 +53,25 @@ expect_exit 0 "$PROGRAM" long --fault babbling
 expect_text out 'PASSED'
 expect_text out 'held 2000000 of 2000000'
 
+# A log of 100,000 rounds, with a script line for each, takes seconds at most. The lines cover one
+# round each, or overlap their neighbors, or nest, or all cover the whole log.
+sed 's/for 55 rounds within 65/for 99998 rounds within 99998/' tuna > all_day
+awk 'BEGIN {
+  print "round,A,B,C,D"
+  for (n = 1; n < 100000; n++) print n ",116.1,,115.9,116.3"
+  print "100000,40,40,40,40"
+}' > log
+for rounds in 'n' 'n "-" n + 2' 'n "-" 200000 - n' '"1-100000"'; do
+  awk "BEGIN { for (n = 1; n <= 100000; n++) print $rounds, \"report to all says 120\" }" > lies
+  expect_exit 0 timeout 10 "$PROGRAM" all_day --log log --script lies --faulty B --trace
+  expect_text out '99999      -  116.1  120.0  115.9  116.3  116.1  99998  cooling  water'
+  expect_text out 'PASSED by A C D in round 100000, held 99998 of 99998; B was scripted'
+done
+
+# A short cycle takes no time for the rest of those files.
+expect_exit 0 timeout 10 "$PROGRAM" tuna --log log --script lies --faulty B --cycles 5000
+expect_text out '0 passed, 5000 flagged'
+
 # A run that's stopped keeps the verdicts and explanations that it had reached.
 expect_while_running 'cycle 1: PASSED' "$PROGRAM" long --cycles 1000000
 sed s/116.0/200.0/ long > unreachable
