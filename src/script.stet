@@ -96,6 +96,15 @@ fn Script.add(edit self, cue: Cue) {
 
   @cues.push(cue)
   for peer in 0..4 {
+    invariant every topic: Topic {
+      every id in 0..4 {
+        every round: Int {
+          @lies[slot(topic)][id].at(round)
+            == last_lie(if id < peer { @cues } else { old @cues }, topic, id, round)
+        }
+      }
+    }
+
     if cue.audience is :only(id) and id != peer { continue }
     @lies[slot(cue.topic)][peer].set(cue.first, cue.last, cue.lie)
   }

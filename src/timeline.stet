@@ -18,6 +18,11 @@ pub fn Timeline.new<T: Plain + Equal>() -> Timeline<T> {
 pub fn Timeline.at<T: Plain + Equal>(self, round: Int) -> T? { (try @run_at(round)).value }
 
 fn Timeline.run_at<T: Plain + Equal>(self, round: Int) -> Entry<Int, T?>? {
+  claim if result is some(run) { run.key >= round and @runs.get(run.key) == some(run.value) }
+  claim every end: Int {
+    if end >= round and @runs.has(end) { result is some(run) and run.key <= end }
+  }
+
   var later = @runs.iter().at_least(round)
   try later.next()
 }
@@ -32,5 +37,12 @@ pub fn Timeline.set<T: Plain + Equal>(edit self, first: Rounds, last: Rounds, va
   _ = @runs.put(last, value)
 
   // `remove_range` would take time for every block of the map, however few runs it removed.
-  while @run_at(first) is some(run) and run.key < last { _ = @runs.remove(run.key) }
+  while @run_at(first) is some(run) and run.key < last {
+    invariant @runs.is_valid() and @runs.has(first - 1) and @runs.get(last) == some(some(value))
+    invariant every round: Int {
+      if round < first or round > last { @at(round) == (old self).at(round) }
+    }
+
+    _ = @runs.remove(run.key)
+  }
 }
