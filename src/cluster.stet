@@ -4,7 +4,7 @@ import ./controller { Controller, Relay, Report }
 import ./cook { Cook, Valves }
 import ./network { Fate, Interference, deliver }
 import ./readings {
-  Id, Readings, Temperature, at_least, at_most, has_honest_readings, how_many, median,
+  Id, Readings, Temperature, at_least, at_most, has_honest_readings, how_many, median, no_readings,
   per_controller,
 }
 import ./recipe { Recipe }
@@ -65,6 +65,7 @@ fn first_honest(faulty: Id?) -> Id {
 
 pub fn Cluster.new(recipe: Recipe, faulty: Id?) -> Cluster {
   claim result.faulty == faulty and result.witness().cook == Cook(recipe)
+  claim result.witness().round == 0
 
   Cluster { faulty, controllers: per_controller(id => Controller(id, recipe)) }
 }
@@ -74,6 +75,18 @@ pub fn Cluster.witness(self) -> Controller {
   claim @faulty != result.id and result == @controllers[result.id]
 
   @controllers[first_honest(@faulty)]
+}
+
+// Whether each honest controller has its honest peers' reports and relays, just as they were made.
+pub spec fn Cluster.is_heard_truly(self, sensed: Readings) -> Bool {
+  every id in 0..4 {
+    every peer in 0..4 {
+      if @faulty != id and @faulty != peer and id != peer {
+        @controllers[id].heard[peer] == sensed[peer]
+          and @controllers[id].relays[peer] == @controllers[peer].heard
+      }
+    }
+  }
 }
 
 pub spec fn honest_only(sensed: Readings, faulty: Id?) -> Readings {
@@ -89,7 +102,7 @@ pub fn Cluster.run_round(
   is_last: Bool = false,
 ) -> Valves {
   proved require has_honest_readings(sensed, @faulty)
-  claim @faulty == old @faulty
+  claim @faulty == old @faulty and @witness().round == (old self).witness().round + 1
 
   // Every honest controller's list has every honest controller's true reading.
   claim every id in 0..4 {
@@ -108,6 +121,22 @@ pub fn Cluster.run_round(
       }
     }
   }
+
+  // The same goes for its relays. Taking each faulty controller in turn shortens the search.
+  claim every id in 0..4 {
+    if @faulty is some(liar) and liar != id {
+      @controllers[id].relays[liar] == match attack.relays.outgoing[id] {
+        :delivered => @controllers[liar].heard
+        :lost => no_readings
+        :replaced(lie) => if lie.round == @controllers[id].round { lie.heard } else { no_readings }
+      }
+    }
+  } by {
+    cases @faulty else 4
+  }
+
+  // No attack touches a message between two honest controllers.
+  claim @is_heard_truly(sensed)
 
   // The attack reaches the relays and the vote too. If it didn't, the other claims would only be
   // about a liar that relays and votes honestly.

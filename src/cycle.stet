@@ -8,7 +8,7 @@ import ./fault { Fault, Situation }
 import ./logbook { Logbook }
 import ./readings { Id, Readings, Temperature, at_least, at_most, median }
 import ./recipe { Recipe, Rounds }
-import ./script { Script }
+import ./script { Script, follows, last_lie }
 
 // With `as_logged`, it follows the rules, and only its readings may be wrong or empty.
 pub type Conduct = as_logged | broken(Fault) | scripted(Frozen<Script>)
@@ -64,6 +64,16 @@ spec fn Round.is_hot(self, recipe: Recipe) -> Bool {
   @agreed() is some(degrees) and degrees >= recipe.heat_to
 }
 
+// Whether this peer has the liar's report, and each entry of its relay, as the script says.
+spec fn Round.is_told_by_script(self, script: Script, liar: Id, peer: Id) -> Bool {
+  receiver = @cluster.controllers[peer]
+  follows(receiver.heard[liar], last_lie(script.cues, :report, peer, @number), @sensed[liar])
+    and every source in 0..4 {
+      lie = last_lie(script.cues, :relay(source), peer, @number)
+      follows(receiver.relays[liar][source], lie, @sensed[source])
+    }
+}
+
 // The cooker after this round, if nothing else touches it.
 spec fn advanced(cooker: Cooker, round: Round) -> Cooker {
   var next = cooker
@@ -83,6 +93,7 @@ pub type Cycle {
 }
   claim @cluster.faulty == @setup.culprit?.id
   claim @cluster.witness().cook.recipe == @setup.recipe
+  claim @cluster.witness().round == @cluster.witness().cook.rounds
 
   // A replay has its verdict by the end of its log.
   claim if @setup.source is :log(log) and @cluster.witness().cook.verdict is none {
@@ -168,6 +179,16 @@ pub fn Cycle.run_round(edit self) -> Round {
   claim before Cluster.run_round(_, _, faced) {
     if (old self).setup.culprit?.conduct is some(:as_logged) { faced == Attack {} }
   }
+
+  // From a scripted controller, each honest one hears exactly what the script says.
+  claim if @setup.culprit is some(liar) and liar.conduct is :scripted(script) {
+    every id in 0..4 {
+      if id != liar.id { result.is_told_by_script(script, liar.id, id) }
+    }
+  }
+
+  // No fault or script touches a message between two honest controllers.
+  claim @cluster.is_heard_truly(result.sensed)
 
   // Every honest controller's list has what each honest sensor gave in this round.
   spec faulty = (old self).setup.culprit?.id
