@@ -31,6 +31,8 @@ Build it with `stet build -o tmp/cook`. Then:
 | `--healthy` | Makes no controller faulty. |
 | `--noise DEGREES` | The most that a sensor is off by, from 0 to 100. It's 0.5 by default. |
 | `--outage FIRST-LAST` | Cuts the steam for these rounds. It can be repeated. |
+| `--log FILE` | Replays a batch's logged readings, in place of the cooker and its sensors. |
+| `--script FILE` | Says what the faulty controller sends, in place of a fault. |
 | `--trace` | Prints each round's real temperature, common list, median, hold time, stage and valves. |
 | `--explain ROUND` | Prints what each honest controller heard and was relayed in that round. `-` is a missing entry, and `.` is one that has no vote. |
 
@@ -43,9 +45,9 @@ Build it with `stet build -o tmp/cook`. Then:
 | `two-faced` | tells each peer a story that's hot, cold or true, and chooses again in each round |
 | `babbling` | sends random numbers, and loses some |
 
-It exits with 0 whatever the verdicts, and with 2 for a bad option or recipe. Each verdict is written
-as its cycle ends. If it can't be, the run stops there, with 141 if the reader has gone away and
-otherwise with 101.
+It exits with 0 whatever the verdicts, and with 2 for a bad option, recipe, log or script. Each
+verdict is written as its cycle ends. If it can't be, the run stops there, with 141 if the reader has
+gone away and otherwise with 101.
 
 ## Recipes
 A recipe has these three lines, in this order. Degrees are Celsius, with at most one decimal place.
@@ -57,6 +59,61 @@ A round stands for a minute, and `#` starts a comment.
 
 The batch is flagged if a stage isn't done within its rounds. So this hold needs 55 rounds with a
 median of 116.0 or more, and can afford 10 below that. NOTES.md has the finer points.
+
+## Replaying a log
+A log has this heading, and then rounds 1, 2, 3 and so on. examples/batch.csv is a short one:
+
+    round,A,B,C,D
+    1,114.1,113.8,114,114.3
+    2,116.4,,116.6,116.5
+    3,116.1,115.8,115.9,116.2
+    4,117.0,116.9,117.2,117.1
+
+Only the faulty controller's reading may be empty. It then sends no report in that round, unless a
+script `says` one, and it still relays.
+
+    $ tmp/cook recipes/tuna.txt --log examples/batch.csv --faulty B --trace
+    round actual      A      B      C      D median   held  stage    valves
+        1      -  114.1  113.8  114.0  114.3  114.0      0  heating  steam
+        2      -  116.4      -  116.6  116.5  116.5      0  holding  steam
+        3      -  116.1  115.8  115.9  116.2  115.9      0  holding  steam
+        4      -  117.0  116.9  117.2  117.1  117.0      1  done     shut
+    cycle 1: FLAGGED (log ended) by A C D in round 4, held 1 of 55; B was as logged
+
+The valves change no reading, and `--noise` and `--outage` are refused. Nobody is faulty unless
+`--faulty` says so, and no fault is drawn. `--fault` needs `--faulty`, and acts on the logged
+readings. If the last round brings no verdict, it still counts, and the batch is flagged. Rounds after
+a verdict are checked, but not cooked.
+
+## Scripting the liar
+A script needs `--faulty`, and can't go with `--fault`. This is examples/lies.txt:
+
+    1-74 report to all adds 0.4
+    30 report to A says 146.0
+    30-31 relay C to D lost
+
+A line is `ROUNDS report to PEER LIE` or `ROUNDS relay SOURCE to PEER LIE`.
+- ROUNDS is one round or an inclusive range, from 1 up.
+- SOURCE is a letter, and PEER is a letter or `all`. Neither may be the faulty controller. A relay
+  line changes only that source's entry.
+- LIE is `says DEGREES`, `adds DEGREES` or `lost`. `adds` works on the true value, and adding to an
+  empty reading sends nothing.
+- Where lines cover the same value to the same peer in the same round, the later line alone applies.
+  Whatever no line covers is sent truthfully.
+
+A script works on the toy cooker, with the same noise as any fault, or on a log. In the log, B's extra
+0.4 degrees make round 3 count as hold time:
+
+    $ tmp/cook recipes/tuna.txt --faulty B --script examples/lies.txt
+    cycle 1: PASSED by A C D in round 94, held 55 of 55; B was scripted
+
+    $ tmp/cook recipes/tuna.txt --faulty B --script examples/lies.txt --log examples/batch.csv
+    cycle 1: FLAGGED (log ended) by A C D in round 4, held 2 of 55; B was scripted
+
+In both files, degrees run from -999.9 to 9999.9, with at most one decimal place. Letters may be in
+either case. Blank lines, `#` comments, spaces around fields, a byte order mark and Windows line ends
+are allowed. Both files are checked whole before anything is cooked, and every cycle starts them
+afresh.
 
 ## What's proved
 **In any round,** for every recipe, any sensor readings, and anything that one faulty controller
@@ -75,33 +132,50 @@ sends or fails to send, not just for the faults above:
   (src/cook.stet). It never exceeds the number of rounds in which two honest sensors met that
   temperature (src/cluster.stet).
 - A batch passes only with all of its hold time and a cool enough median. An honest controller
-  flags it only when a stage has used all of its rounds, and gives that stage as the reason
-  (src/cook.stet).
+  flags it only when a stage has used all of its rounds, and gives that stage as the reason, or when
+  its log ends with no verdict (src/cook.stet).
 - A valve opens on three votes and no fewer, and does what the honest controllers ask
   (src/cluster.stet). They ask for water while cooling, for steam before that while the median is
   less than 1.5 degrees above the recipe's temperature, and for neither once there's a verdict
   (src/cook.stet).
 
-**In a simulated cycle,** for every recipe, seed, noise, outage and fault (src/cycle.stet):
-- Every round's sensors are read with the chosen noise, and its attack is made by the chosen fault.
-- Each round's lists have the readings that the honest sensors gave in that round. The hold time and
-  the valves follow from their median. The cooker gets those valves, and nothing else changes it.
-- Each sensor is within the noise of the cooker's temperature (src/cooker.stet). So no batch passes
-  unless the cooker met the recipe's temperature, to within the noise, at the start of as many rounds
-  as the hold needs. They needn't be in a row.
-- The cooker stays between 15 and 135 degrees (src/cooker.stet).
+**In any cycle,** for every recipe, seed, noise, outage, fault, log and script (src/cycle.stet):
+- Every round's attack is made by the chosen fault, if there is one. No fault sends a report in a
+  round that it has no reading for (src/fault.stet). A controller that's as logged makes no attack.
+- From a scripted controller, each honest one gets the report and the relayed entries that the last
+  line to cover each says, and the truth where no line does (also src/script.stet).
+- The honest controllers get one another's reports and relays unchanged.
+- Each round's lists have the honest controllers' readings for that round. The hold time and the
+  valves follow from their median, apart from the valves shutting when a log ends.
 - The verdict, round and hold time that a cycle returns are those of every honest controller. None of
   them had a verdict in an earlier round, and the cycle stops with the valves shut.
 - A cycle runs no more rounds than the sum of the recipe's limits. It always ends, leaving aside
   the code that prints `--trace` and `--explain`, which may wait for its output to be read.
 
-**The command** runs as many cycles as were asked for, each with the recipe that was read and the
-chosen noise, outages, faulty controller and fault. It stops early only if a write fails. Each
-verdict's line is made from that cycle's own outcome, and is written out before the next cycle starts.
-The summary is made from the number of cycles that passed (src/main.stet, src/options.stet).
+**On the toy cooker** (src/cycle.stet):
+- Every round's sensors are read with the chosen noise. The cooker gets that round's valves, and
+  nothing else changes it.
+- Each sensor is within the noise of the cooker's temperature (src/cooker.stet). So no batch passes
+  unless the cooker met the recipe's temperature, to within the noise, at the start of as many rounds
+  as the hold needs. They needn't be in a row.
+- The cooker stays between 15 and 135 degrees (src/cooker.stet).
+
+**In a replay** (src/cycle.stet):
+- Each honest controller's entry is its logged reading for that very round. A log that's accepted has
+  at least one round, and no empty reading but the faulty controller's (src/logbook.stet).
+- The verdict comes in a round that the log has. The last round counts like any other, and if it
+  brings no verdict, the batch is flagged as `log ended`.
+- No batch passes unless two honest readings met the recipe's temperature in as many of the log's
+  rounds as the hold needs.
+
+**The command** runs as many cycles as were asked for, each with the recipe, log and script that were
+read and the chosen noise, outages, faulty controller and fault. A replay has no faulty controller or
+fault unless one was chosen. It stops early only if a write fails. Each verdict's line is made from
+that cycle's own outcome, and is written out before the next cycle starts. The summary is made from
+the number of cycles that passed (src/main.stet, src/options.stet).
 
 ### Where the proofs stop
-They start once the recipe and the options have been read, and say nothing of how an outcome is
+They start once the options and the files have been read, and say nothing of how an outcome is
 worded. They assume that at most one controller is faulty, that the four share the same round
 deadlines, and that a controller knows which link a message came on. The cooker's temperature is
 whatever the toy model says, to the nearest tenth of a degree.
@@ -110,12 +184,14 @@ They don't rule out a panic. Arithmetic that the compiler can't prove safe, such
 is checked at run time. So is that the cooker's temperature can be written as a reading.
 
 ## What's only tested
-- Reading the recipe and the options, and the messages and exit codes for bad ones.
+- Reading the options, the recipe, a log's rows and a script's lines, and the messages and exit codes
+  for bad ones.
 - The wording of the verdicts and the summary, and all of the trace and the explanation.
 - That an explanation is written out at once, and the exit codes for lost output.
 - What each of the seven faults sends, loses and votes for.
 - How the cooker heats and cools, and that an outage stops its steam.
 - That the sensors err both ways, each on its own, and that a seed repeats its run and gives the same
-  noise for every fault.
+  noise for every fault and script.
+- That a log of 100,000 rounds, with a script line for each, takes seconds at most.
 - That a good batch passes under each fault.
-- The commands and the recipe on this page, which src/main.tests reads from it.
+- The commands, the recipe, the log and the script on this page, which src/main.tests reads from it.

@@ -531,6 +531,8 @@ test "each cycle starts the script afresh, and has the noise that a fault would"
 
 const readme: [u8] = embed "../README.md"
 const example_recipe: [u8] = embed "../recipes/tuna.txt"
+const example_log: [u8] = embed "../examples/batch.csv"
+const example_script: [u8] = embed "../examples/lies.txt"
 
 // The README's indented paragraphs, without their indentation.
 fn readme_samples() -> List<Text> {
@@ -547,11 +549,13 @@ fn readme_samples() -> List<Text> {
 
 test "the README's commands print what it shows" with scenarios {
   scenarios.run(main, autostart: false, files: [("recipes/tuna.txt", example_recipe)], () => {
+    write_file("examples/batch.csv", example_log)
+    write_file("examples/lies.txt", example_script)
     sessions = readme_samples()
       .filter_map(sample => sample.strip_prefix("$ tmp/cook ").map(rest => Text(rest)))
 
     // An example that's written in some other way mustn't be skipped.
-    expect sessions.size >= 2 and sessions.size == readme.utf8_lossy().count("$ ")
+    expect sessions.size >= 5 and sessions.size == readme.utf8_lossy().count("$ ")
     for session in sessions {
       (arguments, output) = session.cut('\n')
       expect run_command(arguments) == CommandResult { stdout: output else "" }
@@ -565,4 +569,9 @@ test "the README's recipe is the example recipe" {
   }
 
   expect recipe.parse(shown) == recipe.parse(example_recipe.utf8_lossy())
+}
+
+test "the README's log and script are the example files" {
+  expect readme_samples().has(example_log.utf8_lossy())
+  expect readme_samples().has(example_script.utf8_lossy())
 }
