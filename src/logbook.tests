@@ -1,5 +1,4 @@
-import arrays
-import ./readings { Temperature }
+import ./readings { Temperature, per_controller }
 
 const heading = "round,A,B,C,D\n"
 const example = "{heading}1,20.1,19.8,20,20.3\n2,31.4,,31.6,31.5\n"
@@ -30,7 +29,7 @@ type Tenths = Int where -9999 <= it <= 99999
 test "any log reads back" (first: [Tenths; 4], rest: List<[Tenths; 4]>) {
   var text = Text(heading), rounds = List<Readings>()
   for at, tenths in [first] + rest {
-    [a, b, c, d] = arrays.map(tenths, units => Temperature.units(units))
+    [a, b, c, d] = per_controller(id => Temperature.units(tenths[id]))
     text.add("{at + 1},{a},{b},{c},{d}\n")
     rounds.push([a, b, c, d])
   }
