@@ -1,9 +1,13 @@
 # Notes
 
 ## Open questions about the spec
-- **Does `116.50` have "at most one decimal place"?** A log or a script refuses it, and `1e2` too.
-  A recipe has always accepted both, and still does. A spreadsheet that's set to show two places
-  has to be set to one before it's exported.
+- **What should `--lockout` do about a controller that goes quiet to only some of its peers?** The
+  ticket has each controller lock a peer out on its own count. But with `1-2 report to A lost` and
+  `--lockout 2`, A alone would then drop the entry, and the lists would differ, against rule 1. Nor
+  can the others take A's word for it, since a liar could then get an honest controller locked out.
+  So all three lock it out together, once two of them have each completed a count, and one count
+  alone locks nobody out. Wherever the ticket's rule keeps the lists identical, this gives the same
+  lists.
 
 ## Rules that must always hold
 1. Whatever the faulty controller says, the honest ones end each round with identical lists.
@@ -17,8 +21,11 @@
    batch passes on a round that the log doesn't have.
 8. The honest controllers hear from a scripted controller exactly what the script says, and no
    script touches a message between two of them.
+9. Once a controller is locked out, no reading of its own reaches the median for the rest of that
+   cycle.
+10. A controller whose reports all arrive in time is never locked out.
 
-Rules 1 to 6 hold for every log and script too.
+Rules 1 to 6 hold for every log, script and lockout too.
 
 ## Other rules
 ### Decided by the owner
@@ -30,9 +37,12 @@ Rules 1 to 6 hold for every log and script too.
 - The first hot round after a dip is hold time.
 - There's no ceiling, so a batch isn't flagged for getting too hot.
 - A recipe file may be any size, and is read whole.
+- Zeros after the tenths change nothing, so a log or a script takes `116.50`, as a recipe does. It
+  refuses `116.55`, and also `1e2`, which a recipe takes.
 
 ### Cooking
-- The faulty controller's entry is empty unless two honest controllers heard the same value from it.
+- The faulty controller's entry is empty unless two honest controllers heard the same value from it,
+  and it isn't locked out.
 - A message from another round is ignored.
 - A stage that reaches its goal in its last allowed round has succeeded. A hold that can no longer
   succeed is still flagged only when its rounds run out.
@@ -51,6 +61,19 @@ Rules 1 to 6 hold for every log and script too.
 - `--explain` prints nothing for a round that the cycle doesn't reach.
 - In a file or a pipe, `--trace` is buffered until its cycle ends or the buffer fills. So a run that's
   killed may lose the last trace lines of its unfinished cycle.
+
+### Lockouts
+- Each of a controller's three peers has its own count of the rounds in a row with no report from it.
+  A report starts only its receiver's count again, and an empty entry in the list isn't a missed
+  report.
+- A count that has reached N stays complete for the rest of the cycle, so the two counts that lock a
+  controller out needn't cover the same rounds. The verdict's line gives the round that completed the
+  second.
+- The entry is left empty from the round after that one.
+- N goes up to 2^63 - 1, as a recipe's rounds do. `--lockout` can go with `--healthy`, and changes
+  nothing.
+- Only the honest controllers' lockouts are shown, or change a verdict. A `lossy` controller may give
+  up on honest peers, whose messages it loses, but that only changes its own vote.
 
 ### Logs and scripts
 - Each file is read whole, once, and may be any size. The recipe is checked first, then the log and
