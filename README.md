@@ -110,10 +110,10 @@ A script works on the toy cooker, with the same noise as any fault, or on a log.
     $ tmp/cook recipes/tuna.txt --faulty B --script examples/lies.txt --log examples/batch.csv
     cycle 1: FLAGGED (log ended) by A C D in round 4, held 2 of 55; B was scripted
 
-In both files, degrees run from -999.9 to 9999.9, with at most one decimal place. Letters may be in
-either case. Blank lines, `#` comments, spaces around fields, a byte order mark and Windows line ends
-are allowed. Both files are checked whole before anything is cooked, and every cycle starts them
-afresh.
+In both files, degrees run from -999.9 to 9999.9, with at most one decimal place. Zeros may follow it,
+as in `116.50`. Letters may be in either case. Blank lines, `#` comments, spaces around fields, a byte
+order mark and Windows line ends are allowed. Both files are checked whole before anything is cooked,
+and every cycle starts them afresh.
 
 ## What's proved
 **In any round,** for every recipe, any sensor readings, and anything that one faulty controller

@@ -377,6 +377,19 @@ test "a log is checked whole, and each mistake has its own message" with scenari
   })
 }
 
+test "a log may have zeros after the tenths, but no hundredths" with scenarios {
+  with_tool(() => {
+    log = "round,A,B,C,D\n1,116.50,116.00,116.10,116.20\n"
+    write_file("log.csv", log)
+    expect run_command("recipe.txt --log log.csv --trace").stdout.lines()[1]
+      == "    1      -  116.5  116.0  116.1  116.2  116.1      0  done     shut"
+    write_file("log.csv", log + "2,116.50,116.55,116.10,116.20\n")
+    degrees = "degrees run from -999.9 to 9999.9, with at most one decimal place"
+    expect run_command("recipe.txt --log log.csv")
+      == refused("log line 3: B's reading is wrong: {degrees}")
+  })
+}
+
 test "a byte that isn't UTF-8 is allowed only in a log's comments" with scenarios {
   with_tool(() => {
     write_file("log.csv", concat(["round,A,B,C,D\n1,20,20,20,20 # ", [0xb0], "C\n"]))

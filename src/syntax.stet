@@ -23,12 +23,8 @@ pub const degrees_rule = "degrees run from -999.9 to 9999.9, with at most one de
 
 // Reads the degrees in a log or a script.
 pub fn read_degrees(word: Str) -> Temperature? {
-  // `Temperature.read` would also take an exponent, and any number of zeros after the tenths.
-  (_, fraction) = word.cut('.')
-  if word.has('e') or word.has('E') or (fraction is some(digits) and digits.size > 1) {
-    return none
-  }
-
+  // `Temperature.read` would also take an exponent.
+  if word.has('e') or word.has('E') { return none }
   degrees = try Temperature.read(word)
   if -999.9 <= degrees <= 9999.9 { degrees } else { none }
 }

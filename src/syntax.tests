@@ -7,7 +7,12 @@ test read_degrees {
   "-1000"                => none
   "10000.0"              => none
   "20.15"                => none
-  "20.10"                => none
+  "20.10"                => 20.1
+  "-0.500"               => -0.5
+  "9999.90"              => 9999.9
+  "20.101"               => none
+  "20.05"                => none
+  "1.50e1"               => none
   "1e2"                  => none
   "1E2"                  => none
   "2 0"                  => none
@@ -22,4 +27,10 @@ test "every temperature in the range reads back" {
   for units in -9999..=99999 {
     expect read_degrees("{Temperature.units(units)}") == Temperature.units(units)
   }
+}
+
+test "any number of zeros may follow the tenths, but no other digit" {
+  zeros = "0".repeat(each(1, 18, 40, 5000))
+  expect read_degrees("116.5{zeros}") == 116.5
+  expect read_degrees("116.5{zeros}1") is none
 }
