@@ -7,7 +7,7 @@ import ./readings {
   Id, Readings, Temperature, at_least, at_most, has_honest_readings, how_many, median, no_readings,
   per_controller,
 }
-import ./recipe { Recipe }
+import ./recipe { Recipe, Rounds }
 
 // Everything that the faulty controller does wrong in one round. It runs the same rules as the
 // others, but any message that it sends can be replaced, so it may as well be running anything.
@@ -63,11 +63,11 @@ fn first_honest(faulty: Id?) -> Id {
   if faulty == 0 { 1 } else { 0 }
 }
 
-pub fn Cluster.new(recipe: Recipe, faulty: Id?) -> Cluster {
+pub fn Cluster.new(recipe: Recipe, faulty: Id?, lockout: Rounds? = none) -> Cluster {
   claim result.faulty == faulty and result.witness().cook == Cook(recipe)
   claim result.witness().round == 0
 
-  Cluster { faulty, controllers: per_controller(id => Controller(id, recipe)) }
+  Cluster { faulty, controllers: per_controller(id => Controller(id, recipe, lockout)) }
 }
 
 // An honest controller, which can speak for them all.
@@ -75,6 +75,11 @@ pub fn Cluster.witness(self) -> Controller {
   claim @faulty != result.id and result == @controllers[result.id]
 
   @controllers[first_honest(@faulty)]
+}
+
+// The round in which the honest controllers locked the faulty one out, if they have.
+pub fn Cluster.locked_out_in(self) -> Int? {
+  @controllers[first_honest(@faulty)].silences[try @faulty].locked_out_in
 }
 
 // Whether each honest controller has its honest peers' reports and relays, just as they were made.

@@ -106,12 +106,59 @@ test "the honest controllers stay in step under any attack" (
   faulty: Id?,
   rounds: List<([Temperature; 4], Bool, Attack)>,
 ) {
-  var cluster = Cluster(recipe, faulty)
+  var cluster = Cluster(recipe, faulty, each(none, 1, 2))
   for (degrees, has_gap, attack) in rounds {
     readings = per_controller(id => if has_gap and faulty == id { none } else { some(degrees[id]) })
     _ = cluster.run_round(readings, attack)
     for controller in honest(cluster) {
       expect controller.list == cluster.witness().list and controller.cook == cluster.witness().cook
     }
+  }
+}
+
+test "every way of going quiet for three rounds has the same lockout in every honest controller" {
+  liar: Id = each(0..4)
+  limit: Rounds = each(1..=3)
+  peers = [0, 1, 2, 3].filter(id => id != liar)
+  for choice in 0..2.pow(9) {
+    var cluster = Cluster(tuna, liar, limit), arrivals = List.filled(4, Text(""))
+    var expected: Int? = none
+    for round in 1..=4 {
+      var attack = Attack {}
+      for at, peer in peers {
+        is_lost = choice / 2.pow(3 * (round - 1) + at) % 2 == 1
+        if is_lost { attack.reports.outgoing[peer] = :lost }
+        arrivals[peer].add(if is_lost { "-" } else { "+" })
+      }
+
+      _ = cluster.run_round(sensed, attack)
+      var list = sensed
+      is_heard = peers.count(peer => arrivals[peer].ends_with("+")) >= 2
+      if expected is not none or not is_heard { list[liar] = none }
+      complete = peers.count(peer => arrivals[peer].contains("-".repeat(limit)))
+      if expected is none and complete >= 2 { expected = round }
+      expect cluster.locked_out_in() == expected
+      expect honest(cluster).all(controller => controller.list == list)
+    }
+  }
+}
+
+test "a liar can't get anyone locked out by relaying that it heard nothing" {
+  relay: Fate<Relay> = each(:lost, :replaced(Relay { round: 1, heard: no_readings }))
+  attack = Attack { relays: Interference { outgoing: [relay; 4] } }
+  var cluster = Cluster(tuna, each(0..4), 1)
+  for _ in 0..3 {
+    _ = cluster.run_round(sensed, attack)
+    expect honest(cluster).all(controller => controller.list == sensed)
+  }
+}
+
+test "a locked-out controller's reports and relays still arrive" {
+  var cluster = Cluster(tuna, 3, 1)
+  _ = cluster.run_round([115.9, 116.0, 116.1, none], Attack {})
+  expect cluster.run_round(sensed, Attack {}) == :steam and cluster.locked_out_in() == 1
+  for controller in honest(cluster) {
+    expect controller.heard == sensed and controller.relays[3] == sensed
+    expect controller.list == [115.9, 116.0, 116.1, none]
   }
 }

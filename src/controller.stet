@@ -3,8 +3,9 @@
 // a silent peer can't make it wait. It doesn't know which peer is faulty.
 import ./agreement { common_list }
 import ./cook { Cook, Valves }
+import ./lockout { Silence }
 import ./readings { Id, Readings, Temperature, median, no_readings, per_controller }
-import ./recipe { Recipe }
+import ./recipe { Recipe, Rounds }
 
 // A message doesn't name its sender. Each peer has its own link, so nobody can pose as another, and
 // an inbox has a place for each link.
@@ -18,10 +19,14 @@ pub type Controller {
   pub readonly relays: [Readings; 4] = [no_readings; 4],
   pub readonly list: Readings = no_readings,
   pub readonly cook: Cook,
+
+  // The rounds of silence that lock a peer out, or none if they never do.
+  pub readonly lockout: Rounds?,
+  pub readonly silences: [Silence; 4],
 }
 
-pub fn Controller.new(id: Id, recipe: Recipe) -> Controller {
-  Controller { id, cook: Cook(recipe) }
+pub fn Controller.new(id: Id, recipe: Recipe, lockout: Rounds? = none) -> Controller {
+  Controller { id, cook: Cook(recipe), lockout, silences: [Silence(); 4] }
 }
 
 // Starts the next round, and returns the report to send to every peer, if there's a reading.
@@ -56,14 +61,37 @@ pub fn Controller.decide(edit self, inbox: [Relay?; 4], is_last: Bool = false) -
     if inbox[peer]?.round != @round { @relays[peer] == no_readings }
   }
 
-  claim @heard == old @heard and @list == common_list(@id, @heard, @relays)
+  claim @heard == old @heard
+
+  // The list is the common one, without those that were locked out before this round.
+  claim every source in 0..4 {
+    is_out = @lockout is not none and (old self).silences[source].locked_out_in is not none
+    @list[source] == if is_out { none } else { common_list(@id, @heard, @relays)[source] }
+  }
 
   @relays = per_controller(peer => {
     if inbox[peer] is some(relay) and relay.round == @round { relay.heard } else { no_readings }
   })
 
   @list = common_list(@id, @heard, @relays)
+  if @lockout is some(limit) {
+    @list = per_controller(source => if @is_locked_out(source) { none } else { @list[source] })
+    @silences = per_controller(source => @silences[source].after(@round, @misses(source), limit))
+  }
+
   agreed = median(@list)
   @cook = @cook.after(agreed).ended_if(is_last)
   @cook.valves(agreed)
+}
+
+pub fn Controller.is_locked_out(self, source: Id) -> Bool {
+  @silences[source].locked_out_in is not none
+}
+
+// Which of a source's witnesses had no report from it in this round, as far as this one was told.
+fn Controller.misses(self, source: Id) -> [Bool; 4] {
+  per_controller(witness => {
+    account = if witness == @id { @heard[source] } else { @relays[witness][source] }
+    witness != source and account is none
+  })
 }
