@@ -39,10 +39,11 @@ pub data Conditions { noise: Noise, outages: List<Outage> = [] }
 // Where the readings come from. Every cycle shares one copy of a log.
 pub type Source = cooker(Conditions) | log(Frozen<Logbook>)
 
-pub data Setup { recipe: Recipe, culprit: Culprit?, source: Source }
+pub data Setup { recipe: Recipe, culprit: Culprit?, source: Source, lockout: Rounds? = none }
   where if source is :log(log) { log.faulty == culprit?.id } else { true }
 
-pub data Outcome { verdict: Verdict, round: Int, held: Int }
+// `locked_out_in` is the round in which the faulty controller was locked out, if it was.
+pub data Outcome { verdict: Verdict, round: Int, held: Int, locked_out_in: Int? }
 
 // A round that has just ended. `actual` is the cooker's temperature when its sensors were read,
 // which a replay doesn't know.
@@ -105,7 +106,7 @@ pub fn Cycle.new(setup: Setup, edit rng: Rng) -> Cycle {
 
   Cycle {
     setup,
-    cluster: Cluster(setup.recipe, setup.culprit?.id),
+    cluster: Cluster(setup.recipe, setup.culprit?.id, setup.lockout),
     cooker: Cooker(),
     noise_rng: random.new(rng.next()),
     fault_rng: random.new(rng.next()),
@@ -134,7 +135,12 @@ pub fn Cycle.outcome(self) -> Outcome? {
   }
 
   cook = @cluster.witness().cook
-  Outcome { verdict: try cook.verdict, round: cook.rounds, held: cook.held }
+  Outcome {
+    verdict: try cook.verdict,
+    round: cook.rounds,
+    held: cook.held,
+    locked_out_in: @cluster.locked_out_in(),
+  }
 }
 
 pub fn Cycle.run_round(edit self) -> Round {

@@ -39,8 +39,9 @@ pub fn outcome_line(number: Int, setup: Setup, outcome: Outcome) -> Text {
     "no fault"
   }
 
+  lockout = if outcome.locked_out_in is some(round) { ", locked out in round {round}" } else { "" }
   "cycle {number}: {verdict_text(outcome.verdict)} by {honest} in round {outcome.round}, "
-    + "held {outcome.held} of {setup.recipe.hold_for}; {blame}"
+    + "held {outcome.held} of {setup.recipe.hold_for}; {blame}{lockout}"
 }
 
 pub fn summary(passed: Int, cycles: Int) -> Text { "{passed} passed, {cycles - passed} flagged" }
@@ -70,7 +71,8 @@ pub fn trace_line(round: Round) -> Text {
   "{number}{temperatures}{column("{cook.held}")}  {stage.pad_end(7)}  {round.valves.name}{outage}"
 }
 
-// A table for each honest controller, in which the list is the majority of each column.
+// A table for each honest controller, in which the list is the majority of each column, unless its
+// controller is locked out.
 pub fn explanation(round: Round) -> Text {
   var text = ""
   for id in honest_ids(round.cluster.faulty) {

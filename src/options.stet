@@ -38,6 +38,7 @@ pub data Options {
   outages: List<Outage>,  // cut the steam for these rounds of each cycle
   log: cli.File?,         // replay these readings in place of the cooker, and draw no fault
   script: cli.File?,      // what the faulty controller sends, in place of a fault
+  lockout: Count?,        // lock out a controller after this many rounds in a row with no report
   trace: Bool,            // print a line for each round
   explain: Count?,        // show what each honest controller heard in this round
 }
@@ -72,7 +73,7 @@ pub spec fn Options.fits(self, inputs: Inputs) -> Bool {
 
 pub fn Options.setup(self, inputs: Inputs, edit rng: Rng) -> Setup {
   proved require @fits(inputs)
-  claim result.recipe == inputs.recipe
+  claim result.recipe == inputs.recipe and result.lockout == @lockout
   claim match result.source {
     :cooker(conditions) =>
       @log is none and conditions.noise == (@noise else 0.5) and conditions.outages == @outages
@@ -101,7 +102,8 @@ pub fn Options.setup(self, inputs: Inputs, edit rng: Rng) -> Setup {
     :cooker(Conditions { noise: @noise else default_noise, outages: @outages })
   }
 
-  Setup { recipe: inputs.recipe, culprit: id.map(liar => Culprit { id: liar, conduct }), source }
+  culprit = id.map(liar => Culprit { id: liar, conduct })
+  Setup { recipe: inputs.recipe, culprit, source, lockout: @lockout }
 }
 
 fn Options.conduct(self, inputs: Inputs, drawn: Fault) -> Conduct {
