@@ -1,5 +1,7 @@
 // Four controllers on the simulated network. The claims here hold for every attack, and not just
 // those that the simulator's faults make.
+part cluster_proofs
+
 import ./controller { Controller, Relay, Report }
 import ./cook { Cook, Valves }
 import ./network { Fate, Interference, deliver }
@@ -37,6 +39,26 @@ pub type Cluster {
     }
   }
 
+  // They keep the same counts of its silences, so they lock it out in the same round.
+  claim every id in 0..4 { @controllers[id].lockout == @controllers[0].lockout }
+  claim every id in 0..4 {
+    if @faulty is some(liar) and liar != id {
+      @controllers[id].silences[liar] == @controllers[first_honest(@faulty)].silences[liar]
+        and @controllers[id].silences[liar].missed[liar] == 0
+    }
+  }
+
+  // They never lock out one of their own, since only the liar can say that it had no report.
+  claim every id in 0..4 {
+    every source in 0..4 {
+      if @faulty != id and @faulty != source {
+        silence = @controllers[id].silences[source]
+        silence.locked_out_in is none
+          and every peer in 0..4 { @faulty == peer or silence.missed[peer] == 0 }
+      }
+    }
+  }
+
   // A faulty controller can't get a batch flagged by withholding readings.
   claim @controllers[first_honest(@faulty)].cook.verdict != :flagged(:too_few_readings)
 
@@ -65,7 +87,8 @@ fn first_honest(faulty: Id?) -> Id {
 
 pub fn Cluster.new(recipe: Recipe, faulty: Id?, lockout: Rounds? = none) -> Cluster {
   claim result.faulty == faulty and result.witness().cook == Cook(recipe)
-  claim result.witness().round == 0
+  claim result.witness().round == 0 and result.witness().lockout == lockout
+  claim result.locked_out_in() is none and every id in 0..4 { result.missed_by(id) == 0 }
 
   Cluster { faulty, controllers: per_controller(id => Controller(id, recipe, lockout)) }
 }
@@ -80,6 +103,20 @@ pub fn Cluster.witness(self) -> Controller {
 // The round in which the honest controllers locked the faulty one out, if they have.
 pub fn Cluster.locked_out_in(self) -> Int? {
   @controllers[first_honest(@faulty)].silences[try @faulty].locked_out_in
+}
+
+// This controller's count of the rounds in a row with no report from the faulty one.
+pub spec fn Cluster.missed_by(self, id: Id) -> Int {
+  if @faulty is some(liar) {
+    @controllers[first_honest(@faulty)].silences[liar].missed[id]
+  } else {
+    0
+  }
+}
+
+// Whether this is an honest controller that had no report from the faulty one in the latest round.
+pub spec fn Cluster.has_no_report(self, id: Id) -> Bool {
+  @faulty is some(liar) and liar != id and @controllers[id].heard[liar] is none
 }
 
 // Whether each honest controller has its honest peers' reports and relays, just as they were made.
@@ -127,7 +164,7 @@ pub fn Cluster.run_round(
     }
   }
 
-  // The same goes for its relays. Taking each faulty controller in turn shortens the search.
+  // The same goes for its relays.
   claim every id in 0..4 {
     if @faulty is some(liar) and liar != id {
       @controllers[id].relays[liar] == match attack.relays.outgoing[id] {
@@ -136,8 +173,6 @@ pub fn Cluster.run_round(
         :replaced(lie) => if lie.round == @controllers[id].round { lie.heard } else { no_readings }
       }
     }
-  } by {
-    cases @faulty else 4
   }
 
   // No attack touches a message between two honest controllers.
@@ -156,9 +191,31 @@ pub fn Cluster.run_round(
     if (old @faulty) is some(liar) { is_fate_of(cast[liar], attack.vote) }
   }
 
-  // The faulty controller's entry is the value that two honest controllers heard from it, and is
-  // empty if no two heard the same.
-  claim if @faulty is some(liar) {
+  // Until a lockout, a missing report adds to its receiver's count, and any other starts that count
+  // again unless it's complete. The round that completes a second count is that of the lockout.
+  claim @witness().lockout == (old self).witness().lockout
+  claim if @witness().lockout is some(limit) and (old self).locked_out_in() is none {
+    every id in 0..4 {
+      earlier = (old self).missed_by(id)
+      @missed_by(id)
+        == if earlier >= limit { limit } else if @has_no_report(id) { earlier + 1 } else { 0 }
+    }
+  }
+
+  claim if (old self).locked_out_in() is none {
+    is_out = @witness().lockout is some(limit) and how_many(id => @missed_by(id) == limit) >= 2
+    @locked_out_in() == if is_out { some(@witness().round) } else { none }
+  }
+
+  // From the next round on, the lists have the honest readings and nothing else.
+  claim if (old self).locked_out_in() is not none {
+    @locked_out_in() == (old self).locked_out_in()
+      and @witness().list == honest_only(sensed, @faulty)
+  }
+
+  // Otherwise the faulty controller's entry is the value that two honest controllers heard from it,
+  // and is empty if no two heard the same.
+  claim if @faulty is some(liar) and (old self).locked_out_in() is none {
     every told: Temperature {
       (@witness().list[liar] == told)
         == (how_many(id => id != liar and @controllers[id].heard[liar] == told) >= 2)
@@ -179,32 +236,132 @@ pub fn Cluster.run_round(
   claim result == @witness().cook.valves(median(@witness().list)) by { cases @faulty else 4 }
 
   var nodes = @controllers
+  relays = exchange_reports(edit nodes, sensed, @faulty, attack.reports)
+  votes = exchange_relays(edit nodes, relays, @faulty, attack.relays, is_last)
+  proof same_lists(self, nodes, sensed)
+  proof same_counts(self, nodes, sensed)
+  spec first = first_honest(@faulty)
+  prove every id in 0..4 {
+    if @faulty != id { in_step(nodes[id], nodes[first]) }
+  }
+
+  prove median(nodes[first].list) is some(agreed)
+    and at_least(honest_only(sensed, @faulty), agreed) >= 2
+  spec heat_to = @witness().cook.recipe.heat_to
+  spec is_hot = at_least(honest_only(sensed, @faulty), heat_to) >= 2
+  prove nodes[first].cook.held <= @controllers[first].cook.held + Int(is_hot)
+  @controllers = nodes
+  @hot_rounds = proof_only(@hot_rounds + Int(is_hot))
+  tally(per_controller(id => if @faulty == id { attack.vote.apply(votes[id]) } else { votes[id] }))
+}
+
+// A round's first time slot. Returns the relay that each controller then sends.
+fn exchange_reports(
+  edit nodes: [Controller; 4],
+  sensed: Readings,
+  faulty: Id?,
+  interference: Interference<Report>,
+) -> [Relay?; 4] {
+  proved require every id in 0..4 { nodes[id].id == id and nodes[id].round == nodes[0].round }
+  claim every id in 0..4 {
+    node = nodes[id]
+    earlier = (old nodes)[id]
+    node.id == id
+      and node.round == earlier.round + 1
+      and node.lockout == earlier.lockout
+      and node.cook == earlier.cook
+      and node.silences == earlier.silences
+  }
+
+  claim every id in 0..4 {
+    result[id] == Relay { round: nodes[id].round, heard: nodes[id].heard }
+  }
+
+  claim every id in 0..4 {
+    every peer in 0..4 {
+      if faulty != id and faulty != peer { nodes[id].heard[peer] == sensed[peer] }
+    }
+  }
+
+  claim every id in 0..4 {
+    if faulty is some(liar) and liar != id {
+      nodes[id].heard[liar] == match interference.outgoing[id] {
+        :delivered => sensed[liar]
+        :lost => none
+        :replaced(lie) => if lie.round == nodes[id].round { some(lie.reading) } else { none }
+      }
+    }
+  }
+
   reports = [
     nodes[0].report(sensed[0]),
     nodes[1].report(sensed[1]),
     nodes[2].report(sensed[2]),
     nodes[3].report(sensed[3]),
   ]
-  report_inboxes = per_controller(id => deliver(reports, id, @faulty, attack.reports))
-  relays: [Relay?; 4] = [
-    nodes[0].relay(report_inboxes[0]),
-    nodes[1].relay(report_inboxes[1]),
-    nodes[2].relay(report_inboxes[2]),
-    nodes[3].relay(report_inboxes[3]),
+  inboxes = per_controller(id => deliver(reports, id, faulty, interference))
+  [
+    nodes[0].relay(inboxes[0]),
+    nodes[1].relay(inboxes[1]),
+    nodes[2].relay(inboxes[2]),
+    nodes[3].relay(inboxes[3]),
   ]
-  relay_inboxes = per_controller(id => deliver(relays, id, @faulty, attack.relays))
-  votes = [
-    nodes[0].decide(relay_inboxes[0], is_last),
-    nodes[1].decide(relay_inboxes[1], is_last),
-    nodes[2].decide(relay_inboxes[2], is_last),
-    nodes[3].decide(relay_inboxes[3], is_last),
-  ]
+}
 
-  spec heat_to = @witness().cook.recipe.heat_to
-  spec is_hot = at_least(honest_only(sensed, @faulty), heat_to) >= 2
-  @controllers = nodes
-  @hot_rounds = proof_only(@hot_rounds + Int(is_hot))
-  tally(per_controller(id => if @faulty == id { attack.vote.apply(votes[id]) } else { votes[id] }))
+// Its second slot. Returns the vote that each controller then casts.
+fn exchange_relays(
+  edit nodes: [Controller; 4],
+  relays: [Relay?; 4],
+  faulty: Id?,
+  interference: Interference<Relay>,
+  is_last: Bool,
+) -> [Valves; 4] {
+  proved require every id in 0..4 {
+    relays[id] == Relay { round: nodes[0].round, heard: nodes[id].heard }
+  }
+
+  proved require every id in 0..4 { nodes[id].id == id and nodes[id].round == nodes[0].round }
+  claim every id in 0..4 {
+    node = nodes[id]
+    earlier = (old nodes)[id]
+    node.id == id
+      and node.round == earlier.round
+      and node.lockout == earlier.lockout
+      and node.heard == earlier.heard
+  }
+
+  claim every id in 0..4 { nodes[id].follows_silences((old nodes)[id].silences) }
+  claim every id in 0..4 {
+    nodes[id].cook == (old nodes)[id].cook.after(median(nodes[id].list)).ended_if(is_last)
+  }
+
+  claim every id in 0..4 { nodes[id].is_moved_by_median((old nodes)[id].cook) }
+  claim every id in 0..4 { result[id] == nodes[id].cook.valves(median(nodes[id].list)) }
+  claim every id in 0..4 {
+    every peer in 0..4 {
+      if faulty != id and faulty != peer and id != peer {
+        nodes[id].relays[peer] == nodes[peer].heard
+      }
+    }
+  }
+
+  claim every id in 0..4 {
+    if faulty is some(liar) and liar != id {
+      nodes[id].relays[liar] == match interference.outgoing[id] {
+        :delivered => nodes[liar].heard
+        :lost => no_readings
+        :replaced(lie) => if lie.round == nodes[id].round { lie.heard } else { no_readings }
+      }
+    }
+  }
+
+  inboxes = per_controller(id => deliver(relays, id, faulty, interference))
+  [
+    nodes[0].decide(inboxes[0], is_last),
+    nodes[1].decide(inboxes[1], is_last),
+    nodes[2].decide(inboxes[2], is_last),
+    nodes[3].decide(inboxes[3], is_last),
+  ]
 }
 
 // The valves are wired to open only on three votes.

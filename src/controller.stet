@@ -24,6 +24,7 @@ pub type Controller {
   pub readonly lockout: Rounds?,
   pub readonly silences: [Silence; 4],
 }
+  claim if @lockout is none { @silences == [Silence(); 4] }
 
 pub fn Controller.new(id: Id, recipe: Recipe, lockout: Rounds? = none) -> Controller {
   Controller { id, cook: Cook(recipe), lockout, silences: [Silence(); 4] }
@@ -43,7 +44,12 @@ pub fn Controller.relay(edit self, inbox: [Report?; 4]) -> Relay {
     if peer != @id and inbox[peer]?.round != @round { @heard[peer] is none }
   }
 
-  claim result.heard == @heard
+  claim result.heard == @heard and result.round == @round
+  claim every peer in 0..4 {
+    if peer != @id and inbox[peer] is some(report) and report.round == @round {
+      @heard[peer] == report.reading
+    }
+  }
 
   @heard = per_controller(peer => {
     if peer == @id { return @heard[peer] }
@@ -61,13 +67,18 @@ pub fn Controller.decide(edit self, inbox: [Relay?; 4], is_last: Bool = false) -
     if inbox[peer]?.round != @round { @relays[peer] == no_readings }
   }
 
-  claim @heard == old @heard
-
-  // The list is the common one, without those that were locked out before this round.
-  claim every source in 0..4 {
-    is_out = @lockout is not none and (old self).silences[source].locked_out_in is not none
-    @list[source] == if is_out { none } else { common_list(@id, @heard, @relays)[source] }
+  claim every peer in 0..4 {
+    if inbox[peer] is some(relay) and relay.round == @round { @relays[peer] == relay.heard }
   }
+
+  claim @heard == old @heard
+    and @id == old @id
+    and @round == old @round
+    and @lockout == old @lockout
+  claim @follows_silences((old self).silences)
+  claim @cook == (old @cook).after(median(@list)).ended_if(is_last)
+  claim @is_moved_by_median(old @cook)
+  claim result == @cook.valves(median(@list))
 
   @relays = per_controller(peer => {
     if inbox[peer] is some(relay) and relay.round == @round { relay.heard } else { no_readings }
@@ -84,12 +95,42 @@ pub fn Controller.decide(edit self, inbox: [Relay?; 4], is_last: Bool = false) -
   @cook.valves(agreed)
 }
 
-pub fn Controller.is_locked_out(self, source: Id) -> Bool {
+// Whether the list and the counts follow from what was heard in this round, and from the counts
+// that it began with. Only an earlier round's lockout empties an entry.
+pub spec fn Controller.follows_silences(self, silences: [Silence; 4]) -> Bool {
+  every source in 0..4 {
+    earlier = silences[source]
+    entry = if earlier.locked_out_in is none {
+      common_list(@id, @heard, @relays)[source]
+    } else {
+      none
+    }
+
+    counted = if @lockout is some(limit) {
+      earlier.after(@round, @misses(source), limit)
+    } else {
+      earlier
+    }
+
+    @list[source] == entry and @silences[source] == counted
+  }
+}
+
+// What the cluster's proofs need of `Cook.after`, which they can't assume to return.
+pub spec fn Controller.is_moved_by_median(self, earlier: Cook) -> Bool {
+  is_hot = median(@list) is some(agreed) and agreed >= earlier.recipe.heat_to
+  @cook.held <= earlier.held + Int(is_hot)
+    and if @cook.verdict == :flagged(:too_few_readings) {
+      @cook.verdict == earlier.verdict or median(@list) is none
+    }
+}
+
+fn Controller.is_locked_out(self, source: Id) -> Bool {
   @silences[source].locked_out_in is not none
 }
 
 // Which of a source's witnesses had no report from it in this round, as far as this one was told.
-fn Controller.misses(self, source: Id) -> [Bool; 4] {
+pub fn Controller.misses(self, source: Id) -> [Bool; 4] {
   per_controller(witness => {
     account = if witness == @id { @heard[source] } else { @relays[witness][source] }
     witness != source and account is none

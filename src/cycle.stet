@@ -6,7 +6,7 @@ import ./cook { Cook, Valves, Verdict }
 import ./cooker { Cooker, Noise }
 import ./fault { Fault, Situation }
 import ./logbook { Logbook }
-import ./readings { Id, Readings, Temperature, at_least, at_most, median }
+import ./readings { Id, Readings, Temperature, at_least, at_most, how_many, median }
 import ./recipe { Recipe, Rounds }
 import ./script { Script, follows, last_lie }
 
@@ -94,6 +94,7 @@ pub type Cycle {
 }
   claim @cluster.faulty == @setup.culprit?.id
   claim @cluster.witness().cook.recipe == @setup.recipe
+  claim @cluster.witness().lockout == @setup.lockout
   claim @cluster.witness().round == @cluster.witness().cook.rounds
 
   // A replay has its verdict by the end of its log.
@@ -103,6 +104,8 @@ pub type Cycle {
 
 pub fn Cycle.new(setup: Setup, edit rng: Rng) -> Cycle {
   claim result.setup == setup and result.rounds() == 0
+  claim result.cluster.locked_out_in() is none
+    and every id in 0..4 { result.cluster.missed_by(id) == 0 }
 
   Cycle {
     setup,
@@ -125,6 +128,8 @@ pub fn Cycle.outcome(self) -> Outcome? {
         and if result is some(end) { cook.rounds == end.round and cook.held == end.held }
     }
   }
+
+  claim if result is some(end) { end.locked_out_in == @cluster.locked_out_in() }
 
   spec steps = @setup.recipe
   claim if result is some(end) and end.verdict == :passed { end.held == steps.hold_for }
@@ -204,6 +209,28 @@ pub fn Cycle.run_round(edit self) -> Round {
         @cluster.controllers[id].list[source] == result.sensed[source]
       }
     }
+  }
+
+  // A lockout comes only with a complete count, which grows only with a missing report.
+  claim if (old self).cluster.locked_out_in() is none {
+    every id in 0..4 {
+      if @setup.lockout is not none {
+        @cluster.missed_by(id)
+          <= max((old self).cluster.missed_by(id), 0) + Int(@cluster.has_no_report(id))
+      }
+    }
+  }
+
+  claim if (old self).cluster.locked_out_in() is none and @cluster.locked_out_in() is some(number) {
+    number == result.number
+      and @setup.lockout is some(limit)
+      and how_many(id => @cluster.missed_by(id) == limit) >= 2
+  }
+
+  // After it, the list has those readings alone.
+  claim if (old self).cluster.locked_out_in() is not none {
+    @cluster.locked_out_in() == (old self).cluster.locked_out_in()
+      and @cluster.witness().list == honest_only(result.sensed, faulty)
   }
 
   // Its median lies among those readings, and so is within the noise of the real temperature.
@@ -311,6 +338,19 @@ pub fn run(setup: Setup, edit rng: Rng, watch: fn(Round)) -> Outcome {
   // No verdict comes in a round that the log doesn't have.
   claim if setup.source is :log(log) { 1 <= result.round <= log.rounds.size }
 
+  // Once a controller is locked out, every later median is that of the honest readings alone.
+  claim last Cycle.run_round returned final
+    and result.locked_out_in == final.cluster.locked_out_in()
+  claim if result.locked_out_in is some(number) {
+    1 <= number <= result.round and is_left_out_after(number, setup)
+  }
+
+  // Nobody is locked out unless that was asked for, and two honest controllers each went without
+  // that many of its reports. So one whose reports all arrive in time never is.
+  claim if result.locked_out_in is not none {
+    setup.lockout is some(limit) and how_many(id => reports_missed_by(id) >= limit) >= 2
+  }
+
   var cycle = Cycle(setup, edit rng)
   loop {
     invariant cycle.setup == setup and cycle.rounds() == Cycle.run_round.calls.size
@@ -322,6 +362,22 @@ pub fn run(setup: Setup, edit rng: Rng, watch: fn(Round)) -> Outcome {
 
     invariant cycle.cluster.witness().cook.held <= rounds_agreed_hot(setup.recipe)
     invariant cycle.cluster.witness().cook.held <= rounds_really_hot(setup)
+    invariant if setup.source is :log(log) { cycle.rounds() <= log.rounds.size }
+    invariant if cycle.outcome() is not none { cycle.rounds() >= 1 }
+    invariant every call in Cycle.run_round.calls {
+      if call.result is some(round) { round.number <= cycle.rounds() }
+    }
+
+    invariant if cycle.cluster.locked_out_in() is some(number) {
+      1 <= number <= cycle.rounds()
+        and is_left_out_after(number, setup)
+        and setup.lockout is some(limit)
+        and how_many(id => reports_missed_by(id) >= limit) >= 2
+    } else {
+      setup.lockout is none
+        or every id in 0..4 { cycle.cluster.missed_by(id) <= reports_missed_by(id) }
+    }
+
     decreases longest_cycle(setup.recipe) - cycle.rounds()
 
     if cycle.outcome() is some(outcome) { return outcome }
@@ -339,6 +395,22 @@ pub fn run_unwatched(setup: Setup, edit rng: Rng) -> Outcome {
 
 spec fn longest_cycle(recipe: Recipe) -> Int {
   recipe.heat_limit + recipe.hold_limit + recipe.cool_limit
+}
+
+// Whether each round run so far, after this one, took its median from the honest readings alone.
+spec fn is_left_out_after(number: Int, setup: Setup) -> Bool {
+  every call in Cycle.run_round.calls {
+    if call.result is some(round) and round.number > number {
+      round.agreed() == median(honest_only(round.sensed, setup.culprit?.id))
+    }
+  }
+}
+
+// The rounds run so far in which this honest controller had no report from the faulty one.
+spec fn reports_missed_by(id: Id) -> Int {
+  Cycle.run_round.calls.count(
+    call => call.result is some(round) and round.cluster.has_no_report(id)
+  )
 }
 
 // The rounds run so far whose median met the recipe's temperature.

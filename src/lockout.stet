@@ -3,7 +3,7 @@
 // It can't go by its own count alone, since a peer may go quiet to just one controller, whose list
 // would then differ. Nor can it go by one other's, since that may be the liar's. But the relays say
 // who had no report, so it keeps the counts of all three witnesses, and waits for two.
-import ./readings { Id, per_controller }
+import ./readings { how_many, per_controller }
 import ./recipe { Rounds }
 
 // What one controller knows of one source's silences.
@@ -19,6 +19,24 @@ pub fn Silence.new() -> Silence { Silence {} }
 
 // Returns the state after one more round. `is_missing` says which witnesses had no report in it.
 pub fn Silence.after(self, round: Int, is_missing: [Bool; 4], limit: Rounds) -> Silence {
+  claim never panics
+
+  // A lockout is final.
+  claim if @locked_out_in is not none { result == self }
+
+  // Until then, a report starts its receiver's count again, unless that count is complete.
+  claim if @locked_out_in is none {
+    every id in 0..4 {
+      result.missed[id]
+        == if @missed[id] >= limit { limit } else if is_missing[id] { @missed[id] + 1 } else { 0 }
+    }
+  }
+
+  claim if @locked_out_in is none {
+    result.locked_out_in
+      == if how_many(id => result.missed[id] == limit) >= 2 { some(round) } else { none }
+  }
+
   if @locked_out_in is not none { return self }
   missed = per_controller(witness => next_count(@missed[witness], is_missing[witness], limit))
   is_out = missed.count(rounds => rounds == limit) >= 2
@@ -26,5 +44,5 @@ pub fn Silence.after(self, round: Int, is_missing: [Bool; 4], limit: Rounds) -> 
 }
 
 fn next_count(rounds: Int, is_missing: Bool, limit: Rounds) -> Int {
-  if rounds == limit { limit } else if is_missing { rounds + 1 } else { 0 }
+  if rounds >= limit { limit } else if is_missing { rounds + 1 } else { 0 }
 }

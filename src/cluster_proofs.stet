@@ -1,0 +1,90 @@
+// Why honest controllers that hear one another truly end a round with the same list and lockout.
+part of cluster
+
+// Whether `nodes` could be this cluster's controllers after a round on these readings.
+spec fn Cluster.leads_to(self, nodes: [Controller; 4], sensed: Readings) -> Bool {
+  has_honest_readings(sensed, @faulty) and every id in 0..4 {
+    node = nodes[id]
+    node.id == id
+      and node.round == nodes[0].round
+      and node.lockout == @controllers[id].lockout
+      and node.follows_silences(@controllers[id].silences)
+      and every peer in 0..4 {
+        if @faulty != id and @faulty != peer {
+          node.heard[peer] == sensed[peer]
+            and (id == peer or node.relays[peer] == nodes[peer].heard)
+        }
+      }
+  }
+}
+
+// Two honest witnesses outvote whatever the liar says of a third. The liar's own witnesses are all
+// honest, so each of them has the same three accounts of it.
+proof fn same_lists(cluster: Cluster, nodes: [Controller; 4], sensed: Readings) {
+  require cluster.leads_to(nodes, sensed)
+
+  spec faulty = cluster.faulty
+  spec first = first_honest(faulty)
+  claim every id in 0..4 {
+    every source in 0..4 {
+      if faulty != id and faulty != source { nodes[id].list[source] == sensed[source] }
+    }
+  } by {
+    cases faulty else 4
+  }
+
+  claim every id in 0..4 {
+    if faulty is some(liar) and liar != id { nodes[id].list[liar] == nodes[first].list[liar] }
+  } by {
+    cases faulty else 4
+  }
+
+  claim if faulty is some(liar) {
+    if cluster.locked_out_in() is none {
+      every told: Temperature {
+        (nodes[first].list[liar] == told)
+          == (how_many(id => id != liar and nodes[id].heard[liar] == told) >= 2)
+      }
+    } else {
+      nodes[first].list[liar] is none
+    }
+  } by {
+    cases faulty else 4
+  }
+}
+
+// The same goes for the accounts of who had no report.
+proof fn same_counts(cluster: Cluster, nodes: [Controller; 4], sensed: Readings) {
+  require cluster.leads_to(nodes, sensed)
+
+  spec faulty = cluster.faulty
+  spec first = first_honest(faulty)
+  claim every id in 0..4 {
+    every source in 0..4 {
+      if faulty != id and faulty != source {
+        silence = nodes[id].silences[source]
+        silence.locked_out_in is none
+          and every peer in 0..4 { faulty == peer or silence.missed[peer] == 0 }
+      }
+    }
+  } by {
+    cases faulty else 4
+  }
+
+  claim every id in 0..4 {
+    if faulty is some(liar) and liar != id {
+      earlier = cluster.controllers[first].silences[liar]
+      misses = per_controller(peer => peer != liar and nodes[peer].heard[liar] is none)
+      nodes[id].silences[liar]
+        == if nodes[first].lockout is some(limit) {
+          earlier.after(nodes[first].round, misses, limit)
+        } else {
+          earlier
+        }
+    }
+  } by {
+    cases faulty else 4
+  }
+
+  claim if faulty is some(liar) { nodes[first].silences[liar].missed[liar] == 0 }
+}
