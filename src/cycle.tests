@@ -285,3 +285,72 @@ test "the honest controllers hear what the script says from the liar, and the tr
     }
   }
 }
+
+// The ticket's rule word for word, in which each controller goes by its own count. `told` has what
+// the liar reports to A, B and C in each round, and the result has their entries for it.
+fn modeled_entries(told: [[Temperature?; 3]], limit: Rounds) -> List<List<Temperature?>> {
+  var quiet = [0; 3], is_out = [false; 3], entries = List<List<Temperature?>>()
+  for reports in told {
+    shared = reports.first_where(one => reports.count(other => other == one) >= 2) else none
+    entries.push(is_out.map(has_locked => if has_locked { none } else { shared }))
+    for peer, report in reports {
+      quiet[peer] = if report is none { quiet[peer] + 1 } else { 0 }
+      if quiet[peer] == limit { is_out[peer] = true }
+    }
+  }
+
+  entries
+}
+
+table Telling | reading: Temperature? {
+  nothing     | none
+  cold        | 20.0
+  hot         | 130.0
+}
+
+test "the lists are identical, and wherever each controller's own count agrees, they're what it gives" (
+  tellings: [[Telling; 3]; 8],
+) {
+  limit: Rounds = each(1..=3)
+  told = tellings.map(round => [round[0].reading, round[1].reading, round[2].reading])
+  var lines = ""
+  for at, reports in told {
+    for peer, report in reports {
+      lie = if report is some(degrees) { "says {degrees}" } else { "lost" }
+      lines.add("{at + 1} report to {letters[peer]} {lie}\n")
+    }
+  }
+
+  culprit = Culprit { id: 3, conduct: :scripted(Frozen.of(script.parse(lines, 3))) }
+  rounds = watched(Setup { ..healthy, culprit, lockout: limit }, 1)
+  for at, modeled in modeled_entries(told, limit) {
+    entries = rounds[at].cluster.controllers[..3].map(controller => controller.list[3])
+    expect entries.all(entry => entry == entries[0])
+    if modeled.all(entry => entry == modeled[0]) { expect entries == modeled }
+  }
+}
+
+test "whatever the fault, a lockout follows missed reports and keeps its controller out" (
+  drawn: Drawn,
+  limit: Early,
+  seed: Int,
+) {
+  culprit = drawn.culprit()
+  var rng = random.new(seed), rounds = List<Round>()
+  setup = Setup { ..healthy, culprit, source: toy(0.5), lockout: limit }
+  outcome = run(setup, edit rng, round => rounds.push(round))
+  expect outcome.verdict == :passed
+
+  var arrivals = List.filled(4, Text("")), expected: Int? = none
+  for round in rounds {
+    for controller in round.cluster.controllers.filter(other => other.id != culprit.id) {
+      if expected is not none { expect controller.list[culprit.id] is none }
+      arrivals[controller.id].add(if controller.heard[culprit.id] is none { "-" } else { "+" })
+    }
+
+    complete = arrivals.count(history => history.contains("-".repeat(limit)))
+    if expected is none and complete >= 2 { expected = round.number }
+  }
+
+  expect outcome.locked_out_in == expected
+}

@@ -72,6 +72,13 @@ done
 expect_exit 0 timeout 10 "$PROGRAM" tuna --log log --script lies --faulty B --cycles 5000
 expect_text out '0 passed, 5000 flagged'
 
+# The longest count that the log allows ends in its round, and the largest limit is never reached.
+expect_exit 0 timeout 10 "$PROGRAM" all_day --log log --faulty B --lockout 99999
+expect_text out 'held 99998 of 99998; B was as logged, locked out in round 99999'
+expect_exit 0 "$PROGRAM" long --fault silent --lockout 9223372036854775807
+expect_text out 'held 2000000 of 2000000'
+if grep -F 'locked out' out; then exit 1; fi
+
 # A run that's stopped keeps the verdicts and explanations that it had reached.
 expect_while_running 'cycle 1: PASSED' "$PROGRAM" long --cycles 1000000
 sed s/116.0/200.0/ long > unreachable
