@@ -33,6 +33,7 @@ Build it with `stet build -o tmp/cook`. Then:
 | `--outage FIRST-LAST` | Cuts the steam for these rounds. It can be repeated. |
 | `--log FILE` | Replays a batch's logged readings, in place of the cooker and its sensors. |
 | `--script FILE` | Says what the faulty controller sends, in place of a fault. |
+| `--lockout N` | Leaves a controller out of the list for the rest of the cycle, after N rounds in a row with no report from it. N is 1 or more. |
 | `--trace` | Prints each round's real temperature, common list, median, hold time, stage and valves. |
 | `--explain ROUND` | Prints what each honest controller heard and was relayed in that round. `-` is a missing entry, and `.` is one that has no vote. |
 
@@ -115,17 +116,42 @@ as in `116.50`. Letters may be in either case. Blank lines, `#` comments, spaces
 order mark and Windows line ends are allowed. Both files are checked whole before anything is cooked,
 and every cycle starts them afresh.
 
+## Locking out a quiet controller
+With `--lockout N`, a controller that misses N reports in a row is locked out. From the next round to
+the end of the cycle, its entry is empty, whatever it sends. In the log above, B drops out in round 2
+and comes back reading low. Locked out, it no longer costs the batch round 3:
+
+    $ tmp/cook recipes/tuna.txt --log examples/batch.csv --faulty B --lockout 1 --trace
+    round actual      A      B      C      D median   held  stage    valves
+        1      -  114.1  113.8  114.0  114.3  114.0      0  heating  steam
+        2      -  116.4      -  116.6  116.5  116.5      0  holding  steam
+        3      -  116.1      -  115.9  116.2  116.1      1  holding  steam
+        4      -  117.0      -  117.2  117.1  117.1      2  done     shut
+    cycle 1: FLAGGED (log ended) by A C D in round 4, held 2 of 55; B was as logged, locked out in round 2
+
+A report that arrives in time starts the count again, however wrong it is, and a late one counts as
+none. A locked-out controller's relays and vote count as before, so in `--explain` only the `list` rows
+change. Every cycle starts with nobody locked out.
+
+Each peer has its own count, and the others follow it from the relays. All three lock the controller
+out together, once two of their counts have reached N. So one that goes quiet to just one peer stays
+in, and the lists stay identical. NOTES.md says why.
+
 ## What's proved
-**In any round,** for every recipe, any sensor readings, and anything that one faulty controller
-sends or fails to send, not just for the faults above:
+**In any round,** for every recipe and lockout, any sensor readings, and anything that one faulty
+controller sends or fails to send, not just for the faults above:
 - The network never loses or changes a message between two honest controllers (src/network.stet).
 - The faulty controller's reports, relays and votes are lost or replaced just as the attack says, so
   the rules below aren't met by sparing the others from it (src/cluster.stet).
 - A controller ignores a report or a relay from another round (src/controller.stet).
 - The honest controllers' lists are identical, and have each honest controller's true reading in its
-  place. They agree on the stage, the hold time and the verdict too (src/cluster.stet).
-- The faulty controller's entry is the value that two honest controllers heard from it, and is empty
-  if no two heard the same (src/cluster.stet).
+  place. They agree on the stage, the hold time, the verdict and any lockout too (src/cluster.stet).
+- Until it's locked out, the faulty controller's entry is the value that two honest controllers heard
+  from it, and is empty if no two heard the same. From the next round on, it's empty
+  (src/cluster.stet).
+- Each honest controller's count grows with each report that it misses, and starts again with one
+  that arrives, until it reaches N. The lockout comes in the round that a second count does. No honest
+  controller ever locks out another (src/cluster.stet).
 - The honest controllers always have a median, so none flags a batch for too few readings. It lies
   between the lowest and highest honest readings (src/cluster.stet).
 - Hold time counts just those rounds of the hold whose median meets the recipe's temperature
@@ -139,7 +165,7 @@ sends or fails to send, not just for the faults above:
   less than 1.5 degrees above the recipe's temperature, and for neither once there's a verdict
   (src/cook.stet).
 
-**In any cycle,** for every recipe, seed, noise, outage, fault, log and script (src/cycle.stet):
+**In any cycle,** for every recipe, seed, noise, outage, fault, log, script and lockout (src/cycle.stet):
 - Every round's attack is made by the chosen fault, if there is one. No fault sends a report in a
   round that it has no reading for (src/fault.stet). A controller that's as logged makes no attack.
 - From a scripted controller, each honest one gets the report and the relayed entries that the last
@@ -147,8 +173,12 @@ sends or fails to send, not just for the faults above:
 - The honest controllers get one another's reports and relays unchanged.
 - Each round's lists have the honest controllers' readings for that round. The hold time and the
   valves follow from their median, apart from the valves shutting when a log ends.
-- The verdict, round and hold time that a cycle returns are those of every honest controller. None of
-  them had a verdict in an earlier round, and the cycle stops with the valves shut.
+- It starts with nobody locked out. After a lockout, every later median is that of the three honest
+  readings alone.
+- The honest controllers lock the faulty one out only with `--lockout N`, and only if two of them have
+  each missed at least N of its reports. So they never do if its reports all arrive in time.
+- The verdict, round, hold time and lockout that a cycle returns are those of every honest controller.
+  None of them had a verdict in an earlier round, and the cycle stops with the valves shut.
 - A cycle runs no more rounds than the sum of the recipe's limits. It always ends, leaving aside
   the code that prints `--trace` and `--explain`, which may wait for its output to be read.
 
@@ -169,10 +199,10 @@ sends or fails to send, not just for the faults above:
   rounds as the hold needs.
 
 **The command** runs as many cycles as were asked for, each with the recipe, log and script that were
-read and the chosen noise, outages, faulty controller and fault. A replay has no faulty controller or
-fault unless one was chosen. It stops early only if a write fails. Each verdict's line is made from
-that cycle's own outcome, and is written out before the next cycle starts. The summary is made from
-the number of cycles that passed (src/main.stet, src/options.stet).
+read and the chosen noise, outages, lockout, faulty controller and fault. A replay has no faulty
+controller or fault unless one was chosen. It stops early only if a write fails. Each verdict's line
+is made from that cycle's own outcome, and is written out before the next cycle starts. The summary is
+made from the number of cycles that passed (src/main.stet, src/options.stet).
 
 ### Where the proofs stop
 They start once the options and the files have been read, and say nothing of how an outcome is
@@ -193,5 +223,7 @@ is checked at run time. So is that the cooker's temperature can be written as a 
 - That the sensors err both ways, each on its own, and that a seed repeats its run and gives the same
   noise for every fault and script.
 - That a log of 100,000 rounds, with a script line for each, takes seconds at most.
-- That a good batch passes under each fault.
+- That a good batch passes under each fault, with or without a lockout.
+- That wherever each controller could go by its own count and keep the lists identical, a lockout
+  gives the same lists.
 - The commands, the recipe, the log and the script on this page, which src/main.tests reads from it.

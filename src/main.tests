@@ -789,7 +789,7 @@ test "the README's commands print what it shows" with scenarios {
       .filter_map(sample => sample.strip_prefix("$ tmp/cook ").map(rest => Text(rest)))
 
     // An example that's written in some other way mustn't be skipped.
-    expect sessions.size >= 5 and sessions.size == readme.utf8_lossy().count("$ ")
+    expect sessions.size >= 6 and sessions.size == readme.utf8_lossy().count("$ ")
     for session in sessions {
       (arguments, output) = session.cut('\n')
       expect run_command(arguments) == CommandResult { stdout: output else "" }
