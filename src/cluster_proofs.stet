@@ -29,14 +29,10 @@ proof fn same_lists(cluster: Cluster, nodes: [Controller; 4], sensed: Readings) 
     every source in 0..4 {
       if faulty != id and faulty != source { nodes[id].list[source] == sensed[source] }
     }
-  } by {
-    cases faulty else 4
   }
 
   claim every id in 0..4 {
     if faulty is some(liar) and liar != id { nodes[id].list[liar] == nodes[first].list[liar] }
-  } by {
-    cases faulty else 4
   }
 
   claim if faulty is some(liar) {
@@ -48,8 +44,6 @@ proof fn same_lists(cluster: Cluster, nodes: [Controller; 4], sensed: Readings) 
     } else {
       nodes[first].list[liar] is none
     }
-  } by {
-    cases faulty else 4
   }
 }
 
