@@ -13,14 +13,23 @@ fn majority(first: Temperature?, second: Temperature?, third: Temperature?) -> T
 // A source is never a witness of its own reading. If it were, a liar could break a tie one way for
 // one controller and another way for the next.
 pub fn common_list(me: Id, heard: Readings, relays: [Readings; 4]) -> Readings {
-  var accounts = relays
-  accounts[me] = heard
   per_controller(source => {
     if source == me { return heard[me] }
     majority(
-      accounts[(source + 1) % 4][source],
-      accounts[(source + 2) % 4][source],
-      accounts[(source + 3) % 4][source],
+      account(me, heard, relays, (source + 1) % 4, source),
+      account(me, heard, relays, (source + 2) % 4, source),
+      account(me, heard, relays, (source + 3) % 4, source),
     )
   })
+}
+
+// What a witness had from a source, as far as this controller knows.
+pub fn account(
+  me: Id,
+  heard: Readings,
+  relays: [Readings; 4],
+  witness: Id,
+  source: Id,
+) -> Temperature? {
+  if witness == me { heard[source] } else { relays[witness][source] }
 }

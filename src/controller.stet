@@ -1,7 +1,7 @@
 // The rules that each controller follows. A round has two time slots: reports in the first, and
 // relays in the second. A controller acts at each slot's deadline on whatever has come by then, so
 // a silent peer can't make it wait. It doesn't know which peer is faulty.
-import ./agreement { common_list }
+import ./agreement { account, common_list }
 import ./cook { Cook, Valves }
 import ./lockout { Silence }
 import ./readings { Id, Readings, Temperature, median, no_readings, per_controller }
@@ -131,8 +131,7 @@ fn Controller.is_locked_out(self, source: Id) -> Bool {
 
 // Which of a source's witnesses had no report from it in this round, as far as this one was told.
 pub fn Controller.misses(self, source: Id) -> [Bool; 4] {
-  per_controller(witness => {
-    account = if witness == @id { @heard[source] } else { @relays[witness][source] }
-    witness != source and account is none
-  })
+  per_controller(
+    witness => witness != source and account(@id, @heard, @relays, witness, source) is none
+  )
 }
