@@ -138,85 +138,89 @@ out together, once two of their counts have reached N. So one that goes quiet to
 in, and the lists stay identical. NOTES.md says why.
 
 ## What's proved
+The proofs cover the cooking, from the files as they were read to each cycle's result. Reading the
+files and putting that result into words are only tested.
+
 **In any round,** for every recipe and lockout, any sensor readings, and anything that one faulty
 controller sends or fails to send, not just for the faults above:
 - The network never loses or changes a message between two honest controllers (src/network.stet).
-- The faulty controller's reports, relays and votes are lost or replaced just as the attack says, so
-  the rules below aren't met by sparing the others from it (src/cluster.stet).
+- The faulty controller's lies and lost messages really reach the others, whether they're reports,
+  relays or votes. So the rules below don't hold by ignoring the fault (src/cluster.stet).
 - A controller ignores a report or a relay from another round (src/controller.stet).
 - The honest controllers' lists are identical, and have each honest controller's true reading in its
   place. They agree on the stage, the hold time, the verdict and any lockout too (src/cluster.stet).
-- Until it's locked out, the faulty controller's entry is the value that two honest controllers heard
-  from it, and is empty if no two heard the same. From the next round on, it's empty
-  (src/cluster.stet).
-- Each honest controller's count grows with each report that it misses, and starts again with one
-  that arrives, until it reaches N. The lockout comes in the round that a second count does. No honest
-  controller ever locks out another (src/cluster.stet).
-- The honest controllers always have a median, so none flags a batch for too few readings. It lies
-  between the lowest and highest honest readings (src/cluster.stet).
+- The faulty controller's entry is the value that two honest controllers heard from it. It's empty if
+  no two heard the same, and in every round after a lockout (src/cluster.stet).
+- With `--lockout N`, the faulty controller is locked out as soon as two honest ones have each missed
+  N of its reports in a row, and no sooner. They needn't miss the same rounds. No honest controller
+  ever locks out another (src/cluster.stet).
+- The list always has a median, so no honest controller flags a batch for too few readings. The faulty
+  controller can move the median, but never outside the honest readings (src/cluster.stet).
 - Hold time counts just those rounds of the hold whose median meets the recipe's temperature
   (src/cook.stet). It never exceeds the number of rounds in which two honest sensors met that
   temperature (src/cluster.stet).
-- A batch passes only with all of its hold time and a cool enough median. An honest controller
-  flags it only when a stage has used all of its rounds, and gives that stage as the reason, or when
-  its log ends with no verdict (src/cook.stet).
+- A batch passes only with all of its hold time and a cool enough median. It's flagged only when a
+  stage has used all of its rounds, or its log ends with no verdict, and the reason says which
+  (src/cook.stet).
 - A valve opens on three votes and no fewer, and does what the honest controllers ask
   (src/cluster.stet). They ask for water while cooling, for steam before that while the median is
   less than 1.5 degrees above the recipe's temperature, and for neither once there's a verdict
   (src/cook.stet).
 
 **In any cycle,** for every recipe, seed, noise, outage, fault, log, script and lockout (src/cycle.stet):
-- Every round's attack is made by the chosen fault, if there is one. No fault sends a report in a
-  round that it has no reading for (src/fault.stet). A controller that's as logged makes no attack.
-- From a scripted controller, each honest one gets the report and the relayed entries that the last
-  line to cover each says, and the truth where no line does (also src/script.stet).
+- The chosen fault, if there is one, acts in every round. No fault sends a report in a round that it
+  has no reading for (src/fault.stet). A controller that's `as logged` follows the rules.
+- Each report and relayed entry that an honest controller gets from a scripted one is what the last
+  line to cover it says, or the truth if no line does (also src/script.stet).
 - The honest controllers get one another's reports and relays unchanged.
-- Each round's lists have the honest controllers' readings for that round. The hold time and the
-  valves follow from their median, apart from the valves shutting when a log ends.
+- Each round's list has the honest controllers' readings for that round. The hold time and the valves
+  follow from the median of the whole list, except that the valves also shut when a log ends.
 - It starts with nobody locked out. After a lockout, every later median is that of the three honest
   readings alone.
-- The honest controllers lock the faulty one out only with `--lockout N`, and only if two of them have
-  each missed at least N of its reports. So they never do if its reports all arrive in time.
-- The verdict, round, hold time and lockout that a cycle returns are those of every honest controller.
-  None of them had a verdict in an earlier round, and the cycle stops with the valves shut.
-- A cycle runs no more rounds than the sum of the recipe's limits. It always ends, leaving aside
-  the code that prints `--trace` and `--explain`, which may wait for its output to be read.
+- The honest controllers never lock out one whose reports all arrive in time, and lock nobody out
+  without `--lockout`.
+- A cycle's verdict, last round, hold time and lockout are those of every honest controller. None of
+  them had a verdict in an earlier round, and the cycle stops with the valves shut.
+- A cycle runs no more rounds than the sum of the recipe's limits. It always ends, though printing
+  `--trace` or `--explain` may wait for the output to be read.
 
 **On the toy cooker** (src/cycle.stet):
-- Every round's sensors are read with the chosen noise. The cooker gets that round's valves, and
-  nothing else changes it.
-- Each sensor is within the noise of the cooker's temperature (src/cooker.stet). So no batch passes
-  unless the cooker met the recipe's temperature, to within the noise, at the start of as many rounds
-  as the hold needs. They needn't be in a row.
-- The cooker stays between 15 and 135 degrees (src/cooker.stet).
+- In every round, each sensor is within the chosen noise of the cooker's temperature (also
+  src/cooker.stet).
+- No batch passes unless the cooker met the recipe's temperature, to within the noise, at the start of
+  as many rounds as the hold needs. They needn't be in a row.
+- The cooker gets each round's valves and any outage, and nothing else from the controllers or the
+  fault. It stays between 15 and 135 degrees (also src/cooker.stet).
 
 **In a replay** (src/cycle.stet):
-- Each honest controller's entry is its logged reading for that very round. A log that's accepted has
-  at least one round, and no empty reading but the faulty controller's (src/logbook.stet).
+- Each honest controller's entry is its logged reading for that very round.
+- No replay starts without at least one round, and a reading for each honest controller in every round
+  (src/logbook.stet). That an empty field is refused, and not filled in or skipped, is only tested.
 - The verdict comes in a round that the log has. The last round counts like any other, and if it
   brings no verdict, the batch is flagged as `log ended`.
 - No batch passes unless two honest readings met the recipe's temperature in as many of the log's
   rounds as the hold needs.
 
-**The command** runs as many cycles as were asked for, each with the recipe, log and script that were
-read and the chosen noise, outages, lockout, faulty controller and fault. A replay has no faulty
-controller or fault unless one was chosen. It stops early only if a write fails. Each verdict's line
-is made from that cycle's own outcome, and is written out before the next cycle starts. The summary is
-made from the number of cycles that passed (src/main.stet, src/options.stet).
+**The command** (src/main.stet, src/options.stet):
+- It runs as many cycles as were asked for, and stops early only if a write fails.
+- Each cycle has the recipe, log and script that were read, and the chosen noise, outages, lockout,
+  faulty controller and fault. A replay has no faulty controller or fault unless one was chosen.
+- Each cycle's line is made from that cycle's own result, and is written out before the next starts.
+- The passes are counted correctly for the summary.
 
 ### Where the proofs stop
-They start once the options and the files have been read, and say nothing of how an outcome is
-worded. They assume that at most one controller is faulty, that the four share the same round
-deadlines, and that a controller knows which link a message came on. The cooker's temperature is
-whatever the toy model says, to the nearest tenth of a degree.
+They assume that at most one controller is faulty, that an honest sensor always gives a reading, that
+the four share the same round deadlines, and that a controller knows which link a message came on. They
+take the cooker's temperature to be whatever the toy model says, to the nearest tenth of a degree.
 
-They don't rule out a panic. Arithmetic that the compiler can't prove safe, such as counting rounds,
-is checked at run time. So is that the cooker's temperature can be written as a reading.
+They don't rule out a crash. Some arithmetic, such as counting rounds and rounding the cooker's
+temperature, is checked at run time, and a failed check stops the program.
 
 ## What's only tested
 - Reading the options, the recipe, a log's rows and a script's lines, and the messages and exit codes
   for bad ones.
-- The wording of the verdicts and the summary, and all of the trace and the explanation.
+- That a cycle's line shows its result truly: the verdict, the reason, the letters and every number.
+- That the summary is printed and shows its counts truly, and all of the trace and the explanation.
 - That an explanation is written out at once, and the exit codes for lost output.
 - What each of the seven faults sends, loses and votes for.
 - How the cooker heats and cools, and that an outage stops its steam.
