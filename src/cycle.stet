@@ -6,7 +6,7 @@ import ./cook { Cook, Valves, Verdict }
 import ./cooker { Cooker, Noise }
 import ./fault { Fault, Situation }
 import ./logbook { Logbook }
-import ./readings { Id, Readings, Temperature, at_least, at_most, how_many, median }
+import ./readings { Id, Readings, Temperature, at_least, at_most, close_to, how_many, median }
 import ./recipe { Recipe, Rounds }
 import ./script { Script, follows, last_lie }
 
@@ -42,8 +42,13 @@ pub type Source = cooker(Conditions) | log(Frozen<Logbook>)
 pub data Setup { recipe: Recipe, culprit: Culprit?, source: Source, lockout: Rounds? = none }
   where if source is :log(log) { log.faulty == culprit?.id } else { true }
 
-// `locked_out_in` is the round in which the faulty controller was locked out, if it was.
-pub data Outcome { verdict: Verdict, round: Int, held: Int, locked_out_in: Int? }
+pub data Outcome {
+  verdict: Verdict,
+  round: Int,
+  held: Int,
+  locked_out_in: Int?,        // the round in which the faulty controller was locked out
+  disagreed_in: Int? = none,  // the last round of a replay in which the honest readings disagreed
+}
 
 // A round that has just ended. `actual` is the cooker's temperature when its sensors were read,
 // which a replay doesn't know.
@@ -337,6 +342,16 @@ pub fn run(setup: Setup, edit rng: Rng, watch: fn(Round)) -> Outcome {
 
   // No verdict comes in a round that the log doesn't have.
   claim if setup.source is :log(log) { 1 <= result.round <= log.rounds.size }
+
+  // Unless a replay says that its readings disagreed, three honest ones backed each of its medians.
+  claim if setup.source is :log(_) and result.disagreed_in is none {
+    every call in Cycle.run_round.calls {
+      if call.result is some(round) {
+        round.agreed() is some(degrees)
+          and close_to(honest_only(round.sensed, setup.culprit?.id), degrees) >= 3
+      }
+    }
+  }
 
   // Once a controller is locked out, every later median is that of the honest readings alone.
   claim last Cycle.run_round returned final

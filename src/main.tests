@@ -1,5 +1,6 @@
 // These tests run the real main on a simulated machine.
 import server/scenarios { CommandResult, run_command, start_command, write_file }
+import ./readings { Id, Temperature, letters }
 
 const tuna = """
   heat to 116.0 within 30 rounds
@@ -844,6 +845,45 @@ test "each cycle's line ends with the last round whose honest readings disagreed
         "cycle 2: {verdict}",
         "0 passed, 2 flagged",
       ])
+  })
+}
+
+// Readings that are just within 10.0 degrees of one another, just beyond that, or far apart.
+table Probe | degrees: Temperature {
+  dead      | 0.0
+  low       | 110.0
+  hot       | 116.0
+  at_edge   | 120.0
+  past_edge | 120.1
+}
+
+test "any replay's line names the last cooked round in which no three honest readings were close" (
+  first: [Probe; 4],
+  rest: List<[Probe; 4]>,
+  faulty: Id?,
+) with scenarios {
+  with_tool(() => {
+    rows = [first] + rest
+    var log = "round,A,B,C,D\n"
+    for at, row in rows {
+      log.add("{at + 1},{row.map(probe => "{probe.degrees}").join(",")}\n")
+    }
+
+    write_file("log.csv", log)
+    option = if faulty is some(id) { " --faulty {letters[id]}" } else { "" }
+    output = run_command("recipe.txt --log log.csv --trace{option}").stdout
+    lines = output.lines()
+    cooked = lines.size - 2
+
+    var expected = List<Text>()
+    for at, row in rows[..cooked] {
+      honest = [0, 1, 2, 3].filter(id => faulty != id).map(id => row[id].degrees).sorted()
+      is_close =
+        honest[2] - honest[0] <= 10.0 or (honest.size == 4 and honest[3] - honest[1] <= 10.0)
+      if not is_close { expected = ["readings disagreed in round {at + 1}"] }
+    }
+
+    expect lines[cooked + 1].split_text("; ").map(part => Text(part))[2..] == expected
   })
 }
 

@@ -57,6 +57,11 @@ pub spec fn at_most(list: Readings, limit: Temperature) -> Int {
   how_many(id => list[id] is some(entry) and entry <= limit)
 }
 
+// The entries that are no more than 10.0 degrees from this temperature.
+pub spec fn close_to(list: Readings, degrees: Temperature) -> Int {
+  how_many(id => list[id] is some(entry) and degrees - 10.0 <= entry <= degrees + 10.0)
+}
+
 // Only the faulty controller may lack a reading.
 pub spec fn has_honest_readings(sensed: Readings, faulty: Id?) -> Bool {
   every id in 0..4 { faulty == id or sensed[id] is not none }
