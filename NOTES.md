@@ -24,6 +24,8 @@
 9. Once a controller is locked out, no reading of its own reaches the median for the rest of that
    cycle.
 10. A controller whose reports all arrive in time is never locked out.
+11. If a replay's line doesn't say that readings disagreed, each of its medians was within 10.0
+    degrees of three honest readings.
 
 Rules 1 to 6 hold for every log, script and lockout too.
 

@@ -86,6 +86,13 @@ The valves change no reading, and `--noise` and `--outage` are refused. Nobody i
 readings. If the last round brings no verdict, it still counts, and the batch is flagged. Rounds after
 a verdict are checked, but not cooked.
 
+The controllers can outvote only one fault, so a replay says when its log has more. A round's readings
+disagree when no three of its honest logged readings lie within 10.0 degrees of one another. Exactly
+10.0 is within, and with `--faulty`, only the other three columns count. If any cooked round disagrees,
+as `110,110,0,0` does, the verdict's line ends like `; readings disagreed in round 4`, naming the last
+such round. The verdict, the summary and the exit code stay the same, so read the line before you trust
+a pass. Probes that fail alike, as in `0,0,0,0` or `110,0,0,0`, go unnoticed.
+
 ## Scripting the liar
 A script needs `--faulty`, and can't go with `--fault`. This is examples/lies.txt:
 
@@ -200,6 +207,10 @@ controller sends or fails to send, not just for the faults above:
   brings no verdict, the batch is flagged as `log ended`.
 - No batch passes unless two honest readings met the recipe's temperature in as many of the log's
   rounds as the hold needs.
+- The result names the last cooked round whose readings disagreed, and names none if there's no such
+  round. A cycle on the toy cooker never names one.
+- If it names none, every median was within 10.0 degrees of three honest readings, however many probes
+  had failed. That the line shows the round is only tested.
 
 **The command** (src/main.stet, src/options.stet):
 - It runs as many cycles as were asked for, and stops early only if a write fails.

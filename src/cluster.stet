@@ -6,8 +6,8 @@ import ./controller { Controller, Relay, Report }
 import ./cook { Cook, Valves }
 import ./network { Fate, Interference, deliver }
 import ./readings {
-  Id, Readings, Temperature, at_least, at_most, has_honest_readings, how_many, median, no_readings,
-  per_controller,
+  Id, Readings, Temperature, at_least, at_most, has_honest_readings, honest_only, how_many, median,
+  no_readings, per_controller,
 }
 import ./recipe { Recipe, Rounds }
 
@@ -129,10 +129,6 @@ pub spec fn Cluster.is_heard_truly(self, sensed: Readings) -> Bool {
       }
     }
   }
-}
-
-pub spec fn honest_only(sensed: Readings, faulty: Id?) -> Readings {
-  per_controller(id => if faulty == id { none } else { sensed[id] })
 }
 
 // Runs one round on these sensor readings, and returns what the valves do. `is_last` says that the

@@ -1,12 +1,15 @@
 // One cooking cycle: the sensors feed the controllers, whose votes work the cooker's valves. In a
 // replay, a log feeds them, and the valves work nothing.
 import random { Rng }
-import ./cluster { Attack, Cluster, honest_only }
+import ./cluster { Attack, Cluster }
 import ./cook { Cook, Valves, Verdict }
 import ./cooker { Cooker, Noise }
 import ./fault { Fault, Situation }
 import ./logbook { Logbook }
-import ./readings { Id, Readings, Temperature, at_least, at_most, close_to, how_many, median }
+import ./readings {
+  Id, Readings, Temperature, at_least, at_most, close_to, disagree, has_three_close, honest_only,
+  how_many, median,
+}
 import ./recipe { Recipe, Rounds }
 import ./script { Script, follows, last_lie }
 
@@ -46,8 +49,8 @@ pub data Outcome {
   verdict: Verdict,
   round: Int,
   held: Int,
-  locked_out_in: Int?,        // the round in which the faulty controller was locked out
-  disagreed_in: Int? = none,  // the last round of a replay in which the honest readings disagreed
+  locked_out_in: Int?,  // the round in which the faulty controller was locked out
+  disagreed_in: Int?,   // the last round of a replay in which the honest readings disagreed
 }
 
 // A round that has just ended. `actual` is the cooker's temperature when its sensors were read,
@@ -92,6 +95,7 @@ pub type Cycle {
   pub readonly cluster: Cluster,
   cooker: Cooker,
   sensed_before: Readings? = none,
+  disagreed_in: Int? = none,
 
   // The fault has its own generator, so that choosing another fault doesn't change the noise.
   noise_rng: Rng,
@@ -150,6 +154,7 @@ pub fn Cycle.outcome(self) -> Outcome? {
     round: cook.rounds,
     held: cook.held,
     locked_out_in: @cluster.locked_out_in(),
+    disagreed_in: @disagreed_in,
   }
 }
 
@@ -177,6 +182,15 @@ pub fn Cycle.run_round(edit self) -> Round {
       and result.actual is none
       and result.has_steam
   }
+
+  // Only a log's readings are said to disagree.
+  claim @disagreed_in
+    == if @setup.source is :log(log)
+        and not has_three_close(honest_only(result.sensed, log.faulty)) {
+          some(result.number)
+        } else {
+          old @disagreed_in
+        }
 
   // The controllers face the attack that the chosen fault makes in this round.
   claim Cluster.run_round.calls.size == 1
@@ -291,6 +305,7 @@ pub fn Cycle.run_round(edit self) -> Round {
     @cooker.advance(valves, has_steam)
   }
 
+  if @setup.source is :log(log) and disagree(sensed, log.faulty) { @disagreed_in = number }
   @sensed_before = sensed
   Round { number, actual, sensed, cluster: @cluster, valves, has_steam }
 }
@@ -343,15 +358,11 @@ pub fn run(setup: Setup, edit rng: Rng, watch: fn(Round)) -> Outcome {
   // No verdict comes in a round that the log doesn't have.
   claim if setup.source is :log(log) { 1 <= result.round <= log.rounds.size }
 
+  // A replay names the last cooked round whose readings disagreed. The toy cooker names none.
+  claim is_last_disagreement(result.disagreed_in, setup.source, result.round)
+
   // Unless a replay says that its readings disagreed, three honest ones backed each of its medians.
-  claim if setup.source is :log(_) and result.disagreed_in is none {
-    every call in Cycle.run_round.calls {
-      if call.result is some(round) {
-        round.agreed() is some(degrees)
-          and close_to(honest_only(round.sensed, setup.culprit?.id), degrees) >= 3
-      }
-    }
-  }
+  claim if setup.source is :log(_) and result.disagreed_in is none { is_every_median_backed(setup) }
 
   // Once a controller is locked out, every later median is that of the honest readings alone.
   claim last Cycle.run_round returned final
@@ -379,6 +390,11 @@ pub fn run(setup: Setup, edit rng: Rng, watch: fn(Round)) -> Outcome {
     invariant cycle.cluster.witness().cook.held <= rounds_really_hot(setup)
     invariant if setup.source is :log(log) { cycle.rounds() <= log.rounds.size }
     invariant if cycle.outcome() is not none { cycle.rounds() >= 1 }
+    invariant is_last_disagreement(cycle.disagreed_in, setup.source, cycle.rounds())
+    invariant if setup.source is :log(_) and cycle.disagreed_in is none {
+      is_every_median_backed(setup)
+    }
+
     invariant every call in Cycle.run_round.calls {
       if call.result is some(round) { round.number <= cycle.rounds() }
     }
@@ -410,6 +426,29 @@ pub fn run_unwatched(setup: Setup, edit rng: Rng) -> Outcome {
 
 spec fn longest_cycle(recipe: Recipe) -> Int {
   recipe.heat_limit + recipe.hold_limit + recipe.cool_limit
+}
+
+// Whether `named` is the last of a log's cooked rounds to have no three honest readings that are
+// close, or is none if there's no such round.
+spec fn is_last_disagreement(named: Int?, source: Source, cooked: Int) -> Bool {
+  :log(log) = source else return named is none
+  cooked <= log.rounds.size
+    and (if named is some(number) {
+      1 <= number <= cooked and not has_three_close(honest_only(log.rounds[number - 1], log.faulty))
+    })
+    and every at in (named else 0)..cooked {
+      has_three_close(honest_only(log.rounds[at], log.faulty))
+    }
+}
+
+// Whether each round run so far had a median within 10.0 degrees of three honest readings.
+spec fn is_every_median_backed(setup: Setup) -> Bool {
+  every call in Cycle.run_round.calls {
+    if call.result is some(round) {
+      round.agreed() is some(degrees)
+        and close_to(honest_only(round.sensed, setup.culprit?.id), degrees) >= 3
+    }
+  }
 }
 
 // Whether each round run so far, after this one, took its median from the honest readings alone.

@@ -40,8 +40,14 @@ pub fn outcome_line(number: Int, setup: Setup, outcome: Outcome) -> Text {
   }
 
   lockout = if outcome.locked_out_in is some(round) { ", locked out in round {round}" } else { "" }
+  warning = if outcome.disagreed_in is some(round) {
+    "; readings disagreed in round {round}"
+  } else {
+    ""
+  }
+
   "cycle {number}: {verdict_text(outcome.verdict)} by {honest} in round {outcome.round}, "
-    + "held {outcome.held} of {setup.recipe.hold_for}; {blame}{lockout}"
+    + "held {outcome.held} of {setup.recipe.hold_for}; {blame}{lockout}{warning}"
 }
 
 pub fn summary(passed: Int, cycles: Int) -> Text { "{passed} passed, {cycles - passed} flagged" }

@@ -349,14 +349,14 @@ test "a fault acts on the logged readings, and each cycle starts the log afresh"
         "    3      -  115.9  116.0      -  116.1  116.0      1  holding  steam",
         "    4      -  117.0  117.0  147.0  117.0  117.0      2  cooling  water",
         "    5      -   40.0   39.9   70.0   40.1   40.0      2  done     shut",
-        "cycle 1: PASSED by A B D in round 5, held 2 of 2; C was lying hot",
+        "cycle 1: PASSED by A B D in round 5, held 2 of 2; C was lying hot; readings disagreed in round 1",
         "round actual      A      B      C      D median   held  stage    valves",
         "    1      -  115.9   90.0  120.0  116.0  115.9      0  heating  steam",
         "    2      -  115.9  116.0  120.0  116.1  116.0      0  holding  steam",
         "    3      -  115.9  116.0      -  116.1  116.0      1  holding  steam",
         "    4      -  117.0  117.0  147.0  117.0  117.0      2  cooling  water",
         "    5      -   40.0   39.9   70.0   40.1   40.0      2  done     shut",
-        "cycle 2: PASSED by A B D in round 5, held 2 of 2; C was lying hot",
+        "cycle 2: PASSED by A B D in round 5, held 2 of 2; C was lying hot; readings disagreed in round 1",
         "2 passed, 0 flagged",
       ])
   })
@@ -845,6 +845,12 @@ test "each cycle's line ends with the last round whose honest readings disagreed
         "cycle 2: {verdict}",
         "0 passed, 2 flagged",
       ])
+  })
+}
+
+test "the toy cooker's readings are never said to disagree, however noisy" with scenarios {
+  with_tool(() => {
+    expect run_command("tuna --healthy --noise 100 --cycles 5").stdout.count("; no fault\n") == 5
   })
 }
 

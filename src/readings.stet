@@ -42,6 +42,33 @@ fn middle_of(a: Temperature, b: Temperature, c: Temperature) -> Temperature {
   max(min(a, b), min(max(a, b), c))
 }
 
+// The furthest apart that three honest readings of one batch are expected to be.
+const max_spread: Temperature = 10.0
+
+// Whether one fault can't explain these readings, so that their median may be far from the truth.
+pub fn disagree(sensed: Readings, faulty: Id?) -> Bool {
+  claim result == not has_three_close(honest_only(sensed, faulty))
+
+  honest = per_controller(id => if faulty == id { none } else { sensed[id] })
+  not honest.any(entry => {
+    lowest = entry else return false
+    honest.count(other => other is some(degrees) and lowest <= degrees <= lowest + max_spread) >= 3
+  })
+}
+
+// Whether three of the entries lie within 10.0 degrees of one another.
+pub spec fn has_three_close(list: Readings) -> Bool {
+  are_close(list[0], list[1], list[2])
+    or are_close(list[0], list[1], list[3])
+    or are_close(list[0], list[2], list[3])
+    or are_close(list[1], list[2], list[3])
+}
+
+spec fn are_close(first: Temperature?, second: Temperature?, third: Temperature?) -> Bool {
+  (first, second, third) is (some(a), some(b), some(c))
+    and max(max(a, b), c) <= min(min(a, b), c) + 10.0
+}
+
 // The number of controllers that meet a condition.
 pub spec fn how_many(is_counted: fn(Id) -> Bool) -> Int {
   Int(is_counted(0)) + Int(is_counted(1)) + Int(is_counted(2)) + Int(is_counted(3))
@@ -60,6 +87,10 @@ pub spec fn at_most(list: Readings, limit: Temperature) -> Int {
 // The entries that are no more than 10.0 degrees from this temperature.
 pub spec fn close_to(list: Readings, degrees: Temperature) -> Int {
   how_many(id => list[id] is some(entry) and degrees - 10.0 <= entry <= degrees + 10.0)
+}
+
+pub spec fn honest_only(sensed: Readings, faulty: Id?) -> Readings {
+  per_controller(id => if faulty == id { none } else { sensed[id] })
 }
 
 // Only the faulty controller may lack a reading.
