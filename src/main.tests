@@ -755,6 +755,84 @@ test "a controller that goes quiet to one peer is locked out by none, and to two
   })
 }
 
+// Replays a batch whose hold has no round to spare, and which B can spoil by reading cold.
+fn replay_with_lockout(lies: Str) -> CommandResult {
+  write_file("recipe.txt", quick.replace("2 rounds within 4", "6 rounds within 6"))
+  var log = "round,A,B,C,D\n"
+  for round in 1..=7 { log.add("{round},115.9,116.2,116.1,116.2\n") }
+  write_file("log.csv", log + "8,39.0,39.0,39.0,39.0\n")
+  write_file("lies.txt", lies)
+  run_command("recipe.txt --log log.csv --script lies.txt --faulty B --lockout 2 --trace")
+}
+
+test "a controller that's missing to different peers by turns is locked out" with scenarios {
+  with_tool(() => {
+    lies = """
+      1-6 report to A lost
+      1 report to C lost
+      3 report to C lost
+      5 report to C lost
+      2 report to D lost
+      4 report to D lost
+      6 report to D lost
+      7 report to all says 20.0
+      """
+    expect replay_with_lockout(lies) == printed([
+      "round actual      A      B      C      D median   held  stage    valves",
+      "    1      -  115.9      -  116.1  116.2  116.1      0  holding  steam",
+      "    2      -  115.9      -  116.1  116.2  116.1      1  holding  steam",
+      "    3      -  115.9      -  116.1  116.2  116.1      2  holding  steam",
+      "    4      -  115.9      -  116.1  116.2  116.1      3  holding  steam",
+      "    5      -  115.9      -  116.1  116.2  116.1      4  holding  steam",
+      "    6      -  115.9      -  116.1  116.2  116.1      5  holding  steam",
+      "    7      -  115.9      -  116.1  116.2  116.1      6  cooling  water",
+      "    8      -   39.0      -   39.0   39.0   39.0      6  done     shut",
+      "cycle 1: PASSED by A C D in round 8, held 6 of 6; B was scripted, locked out in round 2",
+    ])
+  })
+}
+
+test "a round that isn't quiet starts the count again" with scenarios {
+  with_tool(() => {
+    lies = """
+      1-4 report to A lost
+      1 report to C lost
+      3 report to C lost
+      4 report to D lost
+      5-8 report to all says 20.0
+      """
+    expect replay_with_lockout(lies) == printed([
+      "round actual      A      B      C      D median   held  stage    valves",
+      "    1      -  115.9      -  116.1  116.2  116.1      0  holding  steam",
+      "    2      -  115.9  116.2  116.1  116.2  116.1      1  holding  steam",
+      "    3      -  115.9      -  116.1  116.2  116.1      2  holding  steam",
+      "    4      -  115.9      -  116.1  116.2  116.1      3  holding  steam",
+      "    5      -  115.9      -  116.1  116.2  116.1      4  holding  steam",
+      "    6      -  115.9      -  116.1  116.2  116.1      5  holding  steam",
+      "    7      -  115.9      -  116.1  116.2  116.1      6  cooling  water",
+      "    8      -   39.0      -   39.0   39.0   39.0      6  done     shut",
+      "cycle 1: PASSED by A C D in round 8, held 6 of 6; B was scripted, locked out in round 4",
+    ])
+  })
+}
+
+test "a controller that's never missing to two peers at once stays in" with scenarios {
+  with_tool(() => {
+    expect replay_with_lockout("1-2 report to A lost\n6-7 report to C lost\n") == printed([
+      "round actual      A      B      C      D median   held  stage    valves",
+      "    1      -  115.9  116.2  116.1  116.2  116.1      0  holding  steam",
+      "    2      -  115.9  116.2  116.1  116.2  116.1      1  holding  steam",
+      "    3      -  115.9  116.2  116.1  116.2  116.1      2  holding  steam",
+      "    4      -  115.9  116.2  116.1  116.2  116.1      3  holding  steam",
+      "    5      -  115.9  116.2  116.1  116.2  116.1      4  holding  steam",
+      "    6      -  115.9  116.2  116.1  116.2  116.1      5  holding  steam",
+      "    7      -  115.9  116.2  116.1  116.2  116.1      6  cooling  water",
+      "    8      -   39.0   39.0   39.0   39.0   39.0      6  done     shut",
+      "cycle 1: PASSED by A C D in round 8, held 6 of 6; B was scripted",
+    ])
+  })
+}
+
 test "a lockout changes nothing when every report arrives" with scenarios {
   with_tool(() => {
     for fault in ["--healthy", "--fault hot", "--fault cold", "--fault two-faced"] {
