@@ -119,6 +119,9 @@ pub spec fn Cluster.has_no_report(self, id: Id) -> Bool {
   @faulty is some(liar) and liar != id and @controllers[id].heard[liar] is none
 }
 
+// Whether at least two of the faulty controller's peers had no report from it in the latest round.
+pub spec fn Cluster.is_quiet(self) -> Bool { how_many(id => @has_no_report(id)) >= 2 }
+
 // Whether each honest controller has its honest peers' reports and relays, just as they were made.
 pub spec fn Cluster.is_heard_truly(self, sensed: Readings) -> Bool {
   every id in 0..4 {

@@ -121,22 +121,19 @@ test "every way of going quiet for three rounds has the same lockout in every ho
   limit: Rounds = each(1..=3)
   peers = [0, 1, 2, 3].filter(id => id != liar)
   for choice in 0..2.pow(9) {
-    var cluster = Cluster(tuna, liar, limit), arrivals = List.filled(4, Text(""))
-    var expected: Int? = none
+    var cluster = Cluster(tuna, liar, limit), history = "", expected: Int? = none
     for round in 1..=4 {
       var attack = Attack {}
       for at, peer in peers {
-        is_lost = choice / 2.pow(3 * (round - 1) + at) % 2 == 1
-        if is_lost { attack.reports.outgoing[peer] = :lost }
-        arrivals[peer].add(if is_lost { "-" } else { "+" })
+        if choice / 2.pow(3 * (round - 1) + at) % 2 == 1 { attack.reports.outgoing[peer] = :lost }
       }
 
       _ = cluster.run_round(sensed, attack)
+      is_quiet = attack.reports.outgoing.count(fate => fate == :lost) >= 2
+      history.add(if is_quiet { "-" } else { "+" })
       var list = sensed
-      is_heard = peers.count(peer => arrivals[peer].ends_with("+")) >= 2
-      if expected is not none or not is_heard { list[liar] = none }
-      complete = peers.count(peer => arrivals[peer].contains("-".repeat(limit)))
-      if expected is none and complete >= 2 { expected = round }
+      if expected is not none or is_quiet { list[liar] = none }
+      if expected is none and history.ends_with("-".repeat(limit)) { expected = round }
       expect cluster.locked_out_in() == expected
       expect honest(cluster).all(controller => controller.list == list)
     }

@@ -377,6 +377,18 @@ pub fn run(setup: Setup, edit rng: Rng, watch: fn(Round)) -> Outcome {
     setup.lockout is some(limit) and how_many(id => reports_missed_by(id) >= limit) >= 2
   }
 
+  // A lockout's round ends that many quiet rounds in a row.
+  claim if result.locked_out_in is some(number) {
+    setup.lockout is some(limit) and ends_quiet_run(number, limit)
+  }
+
+  // No controller is quiet for that long without being locked out, in that round or before it.
+  claim if setup.lockout is some(limit) {
+    every number in 1..=result.round {
+      if ends_quiet_run(number, limit) { result.locked_out_in is some(out) and out <= number }
+    }
+  }
+
   var cycle = Cycle(setup, edit rng)
   loop {
     invariant cycle.setup == setup and cycle.rounds() == Cycle.run_round.calls.size
@@ -458,6 +470,18 @@ spec fn is_left_out_after(number: Int, setup: Setup) -> Bool {
       round.agreed() == median(honest_only(round.sensed, setup.culprit?.id))
     }
   }
+}
+
+// Whether the faulty controller was quiet in each of the `length` rounds that end with this one.
+spec fn ends_quiet_run(number: Int, length: Int) -> Bool {
+  every at in number - length..number { was_quiet(at) }
+}
+
+// Whether the round at this position, counting from 0, has been run and was quiet.
+spec fn was_quiet(at: Int) -> Bool {
+  0 <= at < Cycle.run_round.calls.size
+    and Cycle.run_round.calls[at].result is some(round)
+    and round.cluster.is_quiet()
 }
 
 // The rounds run so far in which this honest controller had no report from the faulty one.

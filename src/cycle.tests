@@ -286,17 +286,14 @@ test "the honest controllers hear what the script says from the liar, and the tr
   }
 }
 
-// The ticket's rule word for word, in which each controller goes by its own count. `told` has what
-// the liar reports to A, B and C in each round, and the result has their entries for it.
-fn modeled_entries(told: [[Temperature?; 3]], limit: Rounds) -> List<List<Temperature?>> {
-  var quiet = [0; 3], is_out = [false; 3], entries = List<List<Temperature?>>()
+// The rule for lockouts word for word. `told` has what the liar reports to A, B and C in each
+// round, and the result has the entry that their lists should have for it.
+fn modeled_entries(told: [[Temperature?; 3]], limit: Rounds) -> List<Temperature?> {
+  var history = "", entries = List<Temperature?>()
   for reports in told {
     shared = reports.first_where(one => reports.count(other => other == one) >= 2) else none
-    entries.push(is_out.map(has_locked => if has_locked { none } else { shared }))
-    for peer, report in reports {
-      quiet[peer] = if report is none { quiet[peer] + 1 } else { 0 }
-      if quiet[peer] == limit { is_out[peer] = true }
-    }
+    entries.push(if history.contains("-".repeat(limit)) { none } else { shared })
+    history.add(if reports.count(report => report is none) >= 2 { "-" } else { "+" })
   }
 
   entries
@@ -308,7 +305,7 @@ table Telling | reading: Temperature? {
   hot         | 130.0
 }
 
-test "the lists are identical, and wherever each controller's own count agrees, they're what it gives" (
+test "whatever each peer is told, every list drops the liar just after enough quiet rounds in a row" (
   tellings: [[Telling; 3]; 8],
 ) {
   limit: Rounds = each(1..=3)
@@ -325,12 +322,11 @@ test "the lists are identical, and wherever each controller's own count agrees, 
   rounds = watched(Setup { ..healthy, culprit, lockout: limit }, 1)
   for at, modeled in modeled_entries(told, limit) {
     entries = rounds[at].cluster.controllers[..3].map(controller => controller.list[3])
-    expect entries.all(entry => entry == entries[0])
-    if modeled.all(entry => entry == modeled[0]) { expect entries == modeled }
+    expect entries == [modeled; 3]
   }
 }
 
-test "whatever the fault, a lockout follows missed reports and keeps its controller out" (
+test "whatever the fault, a lockout follows quiet rounds and keeps its controller out" (
   drawn: Drawn,
   limit: Early,
   seed: Int,
@@ -341,15 +337,12 @@ test "whatever the fault, a lockout follows missed reports and keeps its control
   outcome = run(setup, edit rng, round => rounds.push(round))
   expect outcome.verdict == :passed
 
-  var arrivals = List.filled(4, Text("")), expected: Int? = none
+  var history = "", expected: Int? = none
   for round in rounds {
-    for controller in round.cluster.controllers.filter(other => other.id != culprit.id) {
-      if expected is not none { expect controller.list[culprit.id] is none }
-      arrivals[controller.id].add(if controller.heard[culprit.id] is none { "-" } else { "+" })
-    }
-
-    complete = arrivals.count(history => history.contains("-".repeat(limit)))
-    if expected is none and complete >= 2 { expected = round.number }
+    peers = round.cluster.controllers.filter(other => other.id != culprit.id)
+    if expected is not none { expect peers.all(peer => peer.list[culprit.id] is none) }
+    history.add(if peers.count(peer => peer.heard[culprit.id] is none) >= 2 { "-" } else { "+" })
+    if expected is none and history.ends_with("-".repeat(limit)) { expected = round.number }
   }
 
   expect outcome.locked_out_in == expected
