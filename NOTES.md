@@ -1,13 +1,7 @@
 # Notes
 
 ## Open questions about the spec
-- **What should `--lockout` do about a controller that goes quiet to only some of its peers?** The
-  ticket has each controller lock a peer out on its own count. But with `1-2 report to A lost` and
-  `--lockout 2`, A alone would then drop the entry, and the lists would differ, against rule 1. Nor
-  can the others take A's word for it, since a liar could then get an honest controller locked out.
-  So all three lock it out together, once two of them have each completed a count, and one count
-  alone locks nobody out. Wherever the ticket's rule keeps the lists identical, this gives the same
-  lists.
+None.
 
 ## Rules that must always hold
 1. Whatever the faulty controller says, the honest ones end each round with identical lists.
@@ -23,7 +17,8 @@
    script touches a message between two of them.
 9. Once a controller is locked out, no reading of its own reaches the median for the rest of that
    cycle.
-10. A controller whose reports all arrive in time is never locked out.
+10. The honest controllers lock a peer out together, after N quiet rounds in a row, and never
+    otherwise. So a controller whose reports all arrive in time is never locked out.
 11. If a replay's line doesn't say that readings disagreed, each of its medians was within 10.0
     degrees of three honest readings.
 
@@ -65,13 +60,8 @@ Rules 1 to 6 hold for every log, script and lockout too.
   killed may lose the last trace lines of its unfinished cycle.
 
 ### Lockouts
-- Each of a controller's three peers has its own count of the rounds in a row with no report from it.
-  A report starts only its receiver's count again, and an empty entry in the list isn't a missed
-  report.
-- A count that has reached N stays complete for the rest of the cycle, so the two counts that lock a
-  controller out needn't cover the same rounds. The verdict's line gives the round that completed the
-  second.
-- The entry is left empty from the round after that one.
+- An empty entry in the list doesn't make a round quiet, since conflicting reports can empty it too.
+- The verdict's line gives the last of the N quiet rounds.
 - N goes up to 2^63 - 1, as a recipe's rounds do. `--lockout` can go with `--healthy`, and changes
   nothing.
 - Only the honest controllers' lockouts are shown, or change a verdict. A `lossy` controller may give

@@ -33,7 +33,7 @@ Build it with `stet build -o tmp/cook`. Then:
 | `--outage FIRST-LAST` | Cuts the steam for these rounds. It can be repeated. |
 | `--log FILE` | Replays a batch's logged readings, in place of the cooker and its sensors. |
 | `--script FILE` | Says what the faulty controller sends, in place of a fault. |
-| `--lockout N` | Leaves a controller out of the list for the rest of the cycle, after N rounds in a row with no report from it. N is 1 or more. |
+| `--lockout N` | Leaves a controller out of the list for the rest of the cycle, after N rounds in a row in which at least two peers had no report from it. N is 1 or more. |
 | `--trace` | Prints each round's real temperature, common list, median, hold time, stage and valves. |
 | `--explain ROUND` | Prints what each honest controller heard and was relayed in that round. `-` is a missing entry, and `.` is one that has no vote. |
 
@@ -124,9 +124,10 @@ order mark and Windows line ends are allowed. Both files are checked whole befor
 and every cycle starts them afresh.
 
 ## Locking out a quiet controller
-With `--lockout N`, a controller that misses N reports in a row is locked out. From the next round to
-the end of the cycle, its entry is empty, whatever it sends. In the log above, B drops out in round 2
-and comes back reading low. Locked out, it no longer costs the batch round 3:
+A controller is quiet in a round when at least two of its three peers get no report from it in time.
+They needn't be the same two each round. With `--lockout N`, N quiet rounds in a row lock it out. From
+the next round to the end of the cycle, its entry is empty, whatever it sends. In the log above, B drops
+out in round 2 and comes back reading low. Locked out, it no longer costs the batch round 3:
 
     $ tmp/cook recipes/tuna.txt --log examples/batch.csv --faulty B --lockout 1 --trace
     round actual      A      B      C      D median   held  stage    valves
@@ -136,13 +137,12 @@ and comes back reading low. Locked out, it no longer costs the batch round 3:
         4      -  117.0      -  117.2  117.1  117.1      2  done     shut
     cycle 1: FLAGGED (log ended) by A C D in round 4, held 2 of 55; B was as logged, locked out in round 2
 
-A report that arrives in time starts the count again, however wrong it is, and a late one counts as
-none. A locked-out controller's relays and vote count as before, so in `--explain` only the `list` rows
-change. Every cycle starts with nobody locked out.
+Any round that isn't quiet starts the count again. A wrong or conflicting report is still a report, and
+a late one counts as none. A locked-out controller's relays and vote count as before, so in `--explain`
+only the `list` rows change. Every cycle starts with nobody locked out.
 
-Each peer has its own count, and the others follow it from the relays. All three lock the controller
-out together, once two of their counts have reached N. So one that goes quiet to just one peer stays
-in, and the lists stay identical. NOTES.md says why.
+The relays tell each peer who had no report, so all three keep the same count, and lock the controller
+out together. One that goes quiet to just one peer at a time stays in.
 
 ## What's proved
 The proofs cover the cooking, from the files as they were read to each cycle's result. Reading the
@@ -158,9 +158,8 @@ controller sends or fails to send, not just for the faults above:
   place. They agree on the stage, the hold time, the verdict and any lockout too (src/cluster.stet).
 - The faulty controller's entry is the value that two honest controllers heard from it. It's empty if
   no two heard the same, and in every round after a lockout (src/cluster.stet).
-- With `--lockout N`, the faulty controller is locked out as soon as two honest ones have each missed
-  N of its reports in a row, and no sooner. They needn't miss the same rounds. No honest controller
-  ever locks out another (src/cluster.stet).
+- The honest controllers keep the same count of the faulty one's quiet rounds, and none of them ever
+  locks out another (src/cluster.stet).
 - The list always has a median, so no honest controller flags a batch for too few readings. The faulty
   controller can move the median, but never outside the honest readings (src/cluster.stet).
 - Hold time counts just those rounds of the hold whose median meets the recipe's temperature
@@ -184,7 +183,8 @@ controller sends or fails to send, not just for the faults above:
   follow from the median of the whole list, except that the valves also shut when a log ends.
 - It starts with nobody locked out. After a lockout, every later median is that of the three honest
   readings alone.
-- The honest controllers never lock out one whose reports all arrive in time, and lock nobody out
+- With `--lockout N`, the faulty controller is locked out in the first round that ends N quiet rounds in
+  a row, and never otherwise. So one whose reports all arrive in time stays in. Nobody is locked out
   without `--lockout`.
 - A cycle's verdict, last round, hold time and lockout are those of every honest controller. None of
   them had a verdict in an earlier round, and the cycle stops with the valves shut.
@@ -239,6 +239,4 @@ temperature, is checked at run time, and a failed check stops the program.
   noise for every fault and script.
 - That a log of 100,000 rounds, with a script line for each, takes seconds at most.
 - That a good batch passes under each fault, with or without a lockout.
-- That wherever each controller could go by its own count and keep the lists identical, a lockout
-  gives the same lists.
 - The commands, the recipe, the log and the script on this page, which src/main.tests reads from it.

@@ -39,12 +39,11 @@ pub type Cluster {
     }
   }
 
-  // They keep the same counts of its silences, so they lock it out in the same round.
+  // They keep the same count of its quiet rounds, so they lock it out in the same round.
   claim every id in 0..4 { @controllers[id].lockout == @controllers[0].lockout }
   claim every id in 0..4 {
     if @faulty is some(liar) and liar != id {
       @controllers[id].silences[liar] == @controllers[first_honest(@faulty)].silences[liar]
-        and @controllers[id].silences[liar].missed[liar] == 0
     }
   }
 
@@ -53,8 +52,7 @@ pub type Cluster {
     every source in 0..4 {
       if @faulty != id and @faulty != source {
         silence = @controllers[id].silences[source]
-        silence.locked_out_in is none
-          and every peer in 0..4 { @faulty == peer or silence.missed[peer] == 0 }
+        silence.locked_out_in is none and silence.quiet_rounds == 0
       }
     }
   }
@@ -88,7 +86,7 @@ fn first_honest(faulty: Id?) -> Id {
 pub fn Cluster.new(recipe: Recipe, faulty: Id?, lockout: Rounds? = none) -> Cluster {
   claim result.faulty == faulty and result.witness().cook == Cook(recipe)
   claim result.witness().round == 0 and result.witness().lockout == lockout
-  claim result.locked_out_in() is none and every id in 0..4 { result.missed_by(id) == 0 }
+  claim result.locked_out_in() is none and result.quiet_rounds() == 0
 
   Cluster { faulty, controllers: per_controller(id => Controller(id, recipe, lockout)) }
 }
@@ -105,22 +103,19 @@ pub fn Cluster.locked_out_in(self) -> Int? {
   @controllers[first_honest(@faulty)].silences[try @faulty].locked_out_in
 }
 
-// This controller's count of the rounds in a row with no report from the faulty one.
-pub spec fn Cluster.missed_by(self, id: Id) -> Int {
+// Their count of its quiet rounds in a row.
+pub spec fn Cluster.quiet_rounds(self) -> Int {
   if @faulty is some(liar) {
-    @controllers[first_honest(@faulty)].silences[liar].missed[id]
+    @controllers[first_honest(@faulty)].silences[liar].quiet_rounds
   } else {
     0
   }
 }
 
-// Whether this is an honest controller that had no report from the faulty one in the latest round.
-pub spec fn Cluster.has_no_report(self, id: Id) -> Bool {
-  @faulty is some(liar) and liar != id and @controllers[id].heard[liar] is none
-}
-
 // Whether at least two of the faulty controller's peers had no report from it in the latest round.
-pub spec fn Cluster.is_quiet(self) -> Bool { how_many(id => @has_no_report(id)) >= 2 }
+pub spec fn Cluster.is_quiet(self) -> Bool {
+  @faulty is some(liar) and how_many(id => id != liar and @controllers[id].heard[liar] is none) >= 2
+}
 
 // Whether each honest controller has its honest peers' reports and relays, just as they were made.
 pub spec fn Cluster.is_heard_truly(self, sensed: Readings) -> Bool {
@@ -190,20 +185,16 @@ pub fn Cluster.run_round(
     if (old @faulty) is some(liar) { is_fate_of(cast[liar], attack.vote) }
   }
 
-  // Until a lockout, a missing report adds to its receiver's count, and any other starts that count
-  // again unless it's complete. The round that completes a second count is that of the lockout.
+  // Until a lockout, a quiet round adds to the count, and any other starts it again. The round in
+  // which it reaches the limit is that of the lockout.
   claim @witness().lockout == (old self).witness().lockout
   claim if @witness().lockout is some(limit) and (old self).locked_out_in() is none {
-    every id in 0..4 {
-      earlier = (old self).missed_by(id)
-      @missed_by(id)
-        == if earlier >= limit { limit } else if @has_no_report(id) { earlier + 1 } else { 0 }
-    }
+    @quiet_rounds() == if @is_quiet() { min((old self).quiet_rounds() + 1, limit) } else { 0 }
   }
 
   claim if (old self).locked_out_in() is none {
-    is_out = @witness().lockout is some(limit) and how_many(id => @missed_by(id) == limit) >= 2
-    @locked_out_in() == if is_out { some(@witness().round) } else { none }
+    @locked_out_in()
+      == if @witness().lockout == @quiet_rounds() { some(@witness().round) } else { none }
   }
 
   // From the next round on, the lists have the honest readings and nothing else.

@@ -57,8 +57,7 @@ proof fn same_counts(cluster: Cluster, nodes: [Controller; 4], sensed: Readings)
     every source in 0..4 {
       if faulty != id and faulty != source {
         silence = nodes[id].silences[source]
-        silence.locked_out_in is none
-          and every peer in 0..4 { faulty == peer or silence.missed[peer] == 0 }
+        silence.locked_out_in is none and silence.quiet_rounds == 0
       }
     }
   } by {
@@ -79,6 +78,4 @@ proof fn same_counts(cluster: Cluster, nodes: [Controller; 4], sensed: Readings)
   } by {
     cases faulty else 4
   }
-
-  claim if faulty is some(liar) { nodes[first].silences[liar].missed[liar] == 0 }
 }

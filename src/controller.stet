@@ -20,7 +20,7 @@ pub type Controller {
   pub readonly list: Readings = no_readings,
   pub readonly cook: Cook,
 
-  // The rounds of silence that lock a peer out, or none if they never do.
+  // The quiet rounds in a row that lock a peer out, or none if they never do.
   pub readonly lockout: Rounds?,
   pub readonly silences: [Silence; 4],
 }

@@ -8,7 +8,7 @@ import ./fault { Fault, Situation }
 import ./logbook { Logbook }
 import ./readings {
   Id, Readings, Temperature, at_least, at_most, close_to, disagree, has_three_close, honest_only,
-  how_many, median,
+  median,
 }
 import ./recipe { Recipe, Rounds }
 import ./script { Script, follows, last_lie }
@@ -113,8 +113,7 @@ pub type Cycle {
 
 pub fn Cycle.new(setup: Setup, edit rng: Rng) -> Cycle {
   claim result.setup == setup and result.rounds() == 0
-  claim result.cluster.locked_out_in() is none
-    and every id in 0..4 { result.cluster.missed_by(id) == 0 }
+  claim result.cluster.locked_out_in() is none and result.cluster.quiet_rounds() == 0
 
   Cycle {
     setup,
@@ -230,20 +229,15 @@ pub fn Cycle.run_round(edit self) -> Round {
     }
   }
 
-  // A lockout comes only with a complete count, which grows only with a missing report.
-  claim if (old self).cluster.locked_out_in() is none {
-    every id in 0..4 {
-      if @setup.lockout is not none {
-        @cluster.missed_by(id)
-          <= max((old self).cluster.missed_by(id), 0) + Int(@cluster.has_no_report(id))
-      }
-    }
+  // A lockout comes just when the count of quiet rounds in a row reaches the limit.
+  claim if @setup.lockout is some(limit) and (old self).cluster.locked_out_in() is none {
+    @cluster.quiet_rounds()
+      == if @cluster.is_quiet() { min((old self).cluster.quiet_rounds() + 1, limit) } else { 0 }
   }
 
-  claim if (old self).cluster.locked_out_in() is none and @cluster.locked_out_in() is some(number) {
-    number == result.number
-      and @setup.lockout is some(limit)
-      and how_many(id => @cluster.missed_by(id) == limit) >= 2
+  claim if (old self).cluster.locked_out_in() is none {
+    @cluster.locked_out_in()
+      == if @setup.lockout == @cluster.quiet_rounds() { some(result.number) } else { none }
   }
 
   // After it, the list has those readings alone.
@@ -371,13 +365,8 @@ pub fn run(setup: Setup, edit rng: Rng, watch: fn(Round)) -> Outcome {
     1 <= number <= result.round and is_left_out_after(number, setup)
   }
 
-  // Nobody is locked out unless that was asked for, and two honest controllers each went without
-  // that many of its reports. So one whose reports all arrive in time never is.
-  claim if result.locked_out_in is not none {
-    setup.lockout is some(limit) and how_many(id => reports_missed_by(id) >= limit) >= 2
-  }
-
-  // A lockout's round ends that many quiet rounds in a row.
+  // Nobody is locked out unless that was asked for, and it had just been quiet for that many rounds
+  // in a row. So one whose reports all arrive in time never is.
   claim if result.locked_out_in is some(number) {
     setup.lockout is some(limit) and ends_quiet_run(number, limit)
   }
@@ -415,10 +404,23 @@ pub fn run(setup: Setup, edit rng: Rng, watch: fn(Round)) -> Outcome {
       1 <= number <= cycle.rounds()
         and is_left_out_after(number, setup)
         and setup.lockout is some(limit)
-        and how_many(id => reports_missed_by(id) >= limit) >= 2
-    } else {
-      setup.lockout is none
-        or every id in 0..4 { cycle.cluster.missed_by(id) <= reports_missed_by(id) }
+        and ends_quiet_run(number, limit)
+    }
+
+    // Until then, the count is the length of the latest run of quiet rounds, and none was too long.
+    invariant if setup.lockout is some(limit) and cycle.cluster.locked_out_in() is none {
+      count = cycle.cluster.quiet_rounds()
+      0 <= count < limit
+        and ends_quiet_run(cycle.rounds(), count)
+        and not was_quiet(cycle.rounds() - count - 1)
+    }
+
+    invariant if setup.lockout is some(limit) {
+      every number in 1..=cycle.rounds() {
+        if ends_quiet_run(number, limit) {
+          cycle.cluster.locked_out_in() is some(out) and out <= number
+        }
+      }
     }
 
     decreases longest_cycle(setup.recipe) - cycle.rounds()
@@ -482,13 +484,6 @@ spec fn was_quiet(at: Int) -> Bool {
   0 <= at < Cycle.run_round.calls.size
     and Cycle.run_round.calls[at].result is some(round)
     and round.cluster.is_quiet()
-}
-
-// The rounds run so far in which this honest controller had no report from the faulty one.
-spec fn reports_missed_by(id: Id) -> Int {
-  Cycle.run_round.calls.count(
-    call => call.result is some(round) and round.cluster.has_no_report(id)
-  )
 }
 
 // The rounds run so far whose median met the recipe's temperature.

@@ -1,17 +1,17 @@
 // How a controller decides that a peer has gone quiet, and stays out for the rest of the cycle.
 //
-// It can't go by its own count alone, since a peer may go quiet to just one controller, whose list
+// It can't go by its own inbox alone, since a peer may go quiet to just one controller, whose list
 // would then differ. Nor can it go by one other's, since that may be the liar's. But the relays say
-// who had no report, so it keeps the counts of all three witnesses, and waits for two.
-import ./readings { how_many, per_controller }
+// who had no report, so a round is quiet if two of the three witnesses had none.
+import ./readings { how_many }
 import ./recipe { Rounds }
 
 // What one controller knows of one source's silences.
 pub type Silence {
-  // The rounds in a row in which each witness had no report. A count that reaches the limit stays.
-  pub readonly missed: [Int; 4] = [0; 4],
+  // The quiet rounds in a row so far.
+  pub readonly quiet_rounds: Int = 0,
 
-  // The round that completed a second witness's count.
+  // The round in which they reached the limit.
   pub readonly locked_out_in: Int? = none,
 }
 
@@ -24,25 +24,15 @@ pub fn Silence.after(self, round: Int, is_missing: [Bool; 4], limit: Rounds) -> 
   // A lockout is final.
   claim if @locked_out_in is not none { result == self }
 
-  // Until then, a report starts its receiver's count again, unless that count is complete.
+  // Until then, a quiet round adds to the count, and any other starts it again.
+  spec counted = if how_many(id => is_missing[id]) >= 2 { @quiet_rounds + 1 } else { 0 }
   claim if @locked_out_in is none {
-    every id in 0..4 {
-      result.missed[id]
-        == if @missed[id] >= limit { limit } else if is_missing[id] { @missed[id] + 1 } else { 0 }
-    }
-  }
-
-  claim if @locked_out_in is none {
-    result.locked_out_in
-      == if how_many(id => result.missed[id] == limit) >= 2 { some(round) } else { none }
+    result.quiet_rounds == min(counted, limit)
+      and result.locked_out_in == if counted >= limit { some(round) } else { none }
   }
 
   if @locked_out_in is not none { return self }
-  missed = per_controller(witness => next_count(@missed[witness], is_missing[witness], limit))
-  is_out = missed.count(rounds => rounds == limit) >= 2
-  Silence { missed, locked_out_in: if is_out { round } else { none } }
-}
-
-fn next_count(rounds: Int, is_missing: Bool, limit: Rounds) -> Int {
-  if rounds >= limit { limit } else if is_missing { rounds + 1 } else { 0 }
+  if is_missing.count(has_none => has_none) < 2 { return Silence() }
+  if @quiet_rounds < limit - 1 { return Silence { quiet_rounds: @quiet_rounds + 1 } }
+  Silence { quiet_rounds: limit, locked_out_in: round }
 }

@@ -1,4 +1,4 @@
-import ./readings { letters }
+import ./readings { letters, per_controller }
 
 // Each word is a round, and names the witnesses that had no report in it.
 fn locked_out_in(limit: Rounds, rounds: Str) -> Int? {
@@ -18,17 +18,20 @@ test "a source is locked out in the round that completes the count, and stays ou
   expect locked_out_in(Int.max_value(), "ACD ACD ACD") is none
 }
 
-test "a report starts its receiver's count again, and no other" {
-  expect locked_out_in(3, "ACD ACD - ACD ACD") is none
-  expect locked_out_in(3, "ACD ACD - ACD ACD ACD") == 6
+test "a round is quiet if any two witnesses had no report" {
   expect locked_out_in(3, "ACD AC ACD") == 3
-
-  // Two witnesses miss every report, but none of them misses three in a row.
-  expect locked_out_in(3, "AC CD AD AC CD AD") is none
+  expect locked_out_in(3, "AC CD AD AC CD AD") == 3
+  expect locked_out_in(2, "A AC AC") == 3
 }
 
-test "one witness's count locks nobody out, until a second is complete" {
-  expect locked_out_in(2, "A A A A A") is none
-  expect locked_out_in(2, "A AC AC") == 3
-  expect locked_out_in(2, "A A - - D D") == 6
+test "any other round starts the count again" {
+  other = each("-", "A", "C", "D")
+  expect locked_out_in(3, "ACD ACD {other} ACD ACD") is none
+  expect locked_out_in(3, "ACD ACD {other} ACD ACD ACD") == 6
+}
+
+test "reports that are lost to one witness at a time lock nobody out" {
+  limit: Rounds = each(1, 2)
+  expect locked_out_in(limit, "A A A A A") is none
+  expect locked_out_in(limit, "A A - - D D") is none
 }

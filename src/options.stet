@@ -38,7 +38,7 @@ pub data Options {
   outages: List<Outage>,  // cut the steam for these rounds of each cycle
   log: cli.File?,         // replay these readings in place of the cooker, and draw no fault
   script: cli.File?,      // what the faulty controller sends, in place of a fault
-  lockout: Count?,        // lock out a controller after this many rounds in a row with no report
+  lockout: Count?,        // lock out a controller after this many quiet rounds in a row
   trace: Bool,            // print a line for each round
   explain: Count?,        // show what each honest controller heard in this round
 }
