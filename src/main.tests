@@ -971,6 +971,51 @@ test "any replay's line names the last cooked round in which no three honest rea
   })
 }
 
+const close_call = """
+  round,A,B,C,D
+  1,116.1,116.2,116.3,116.0
+  2,116.1,115.8,115.9,116.2
+  3,117.0,116.9,117.2,117.1
+  4,39.0,39.1,39.2,39.3
+  """
+
+const no_slack = """
+  heat to 116.0 within 3 rounds
+  hold for 2 rounds within 2 rounds
+  cool to 40.0 within 3 rounds
+  """
+
+const scripted_replay = "recipe.txt --log log.csv --script lies.txt --faulty B --trace"
+
+test "a script's lines may end in bare carriage returns" with scenarios {
+  with_tool(() => {
+    write_file("recipe.txt", no_slack + "\n")
+    write_file("log.csv", close_call + "\n")
+    write_file("lies.txt", "# lies\r1-4 report to all adds 0.4\r")
+    expect run_command(scripted_replay) == printed([
+      "round actual      A      B      C      D median   held  stage    valves",
+      "    1      -  116.1  116.6  116.3  116.0  116.1      0  holding  steam",
+      "    2      -  116.1  116.2  115.9  116.2  116.1      1  holding  steam",
+      "    3      -  117.0  117.3  117.2  117.1  117.1      2  cooling  water",
+      "    4      -   39.0   39.5   39.2   39.3   39.2      2  done     shut",
+      "cycle 1: PASSED by A C D in round 4, held 2 of 2; B was scripted",
+    ])
+  })
+}
+
+test "a file may mix its line ends, and each counts once" with scenarios {
+  with_tool(() => {
+    write_file("recipe.txt", "# batch 12\n{no_slack}\n".replace("\n", "\r"))
+    write_file("log.csv", "# batch 12\n{close_call}\n".replace("\n", "\r"))
+    write_file(
+      "lies.txt",
+      "# lies\r1 report to A lost\r\n\r2 report to C lost\n3 report to B lost\r",
+    )
+    expect run_command(scripted_replay)
+      == refused("script line 5: the peer can't be the faulty controller")
+  })
+}
+
 const readme: [u8] = embed "../README.md"
 const example_recipe: [u8] = embed "../recipes/tuna.txt"
 const example_log: [u8] = embed "../examples/batch.csv"
