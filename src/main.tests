@@ -1016,6 +1016,49 @@ test "a file may mix its line ends, and each counts once" with scenarios {
   })
 }
 
+table LineEnd | text: Str {
+  lf          | "\n"
+  cr          | "\r"
+  crlf        | "\r\n"
+}
+
+// Spells a file with a comment line before each of its lines, and takes each end from `ends` in
+// turn.
+fn with_line_ends(file: Str, ends: [LineEnd; 10]) -> Text {
+  var text = ""
+  for at, line in file.lines() {
+    text.add("# next{ends[2 * at].text}{line}{ends[2 * at + 1].text}")
+  }
+
+  text
+}
+
+// The batch passes only if both of these lies are told.
+const needed_lies = "2 report to A adds 0.4\n2 report to C adds 0.4"
+
+const plain_files: [(Str, Str); 3] = [
+  ("recipe.txt", no_slack),
+  ("log.csv", close_call),
+  ("lies.txt", needed_lies),
+]
+
+// Replays those files, whose last lines have no ends.
+fn plain_replay() -> CommandResult {
+  for (name, text) in plain_files { write_file(name, text) }
+  result = run_command(scripted_replay)
+  expect result.stdout.contains("PASSED")
+  result
+}
+
+test "no file's line ends change a run" (ends: [LineEnd; 10]) with scenarios {
+  (name, text) = each(plain_files)
+  with_tool(() => {
+    expected = plain_replay()
+    write_file(name, with_line_ends(text, ends))
+    expect run_command(scripted_replay) == expected
+  })
+}
+
 const readme: [u8] = embed "../README.md"
 const example_recipe: [u8] = embed "../recipes/tuna.txt"
 const example_log: [u8] = embed "../examples/batch.csv"

@@ -34,3 +34,13 @@ test "any number of zeros may follow the tenths, but no other digit" {
   expect read_degrees("116.5{zeros}") == 116.5
   expect read_degrees("116.5{zeros}1") is none
 }
+
+// All three files are split by `filled_lines`.
+test "every short text has the lines and numbers that it has with line feeds alone" {
+  pieces: [Str; 5] = ["\n", "\r", "x", "#", " "]
+  for choice in 0..5.pow(6) {
+    text = List.filled_by(6, at => pieces[choice / 5.pow(at) % 5]).join("")
+    plain = text.replace("\r\n", "\n").replace("\r", "\n")
+    expect (text, filled_lines(text)) == (text, filled_lines(plain))
+  }
+}
