@@ -119,9 +119,12 @@ A script works on the toy cooker, with the same noise as any fault, or on a log.
     cycle 1: FLAGGED (log ended) by A C D in round 4, held 2 of 55; B was scripted
 
 In both files, degrees run from -999.9 to 9999.9, with at most one decimal place. Zeros may follow it,
-as in `116.50`. Letters may be in either case. Blank lines, `#` comments, spaces around fields, a byte
-order mark and Windows line ends are allowed. Both files are checked whole before anything is cooked,
-and every cycle starts them afresh.
+as in `116.50`. Letters may be in either case. Blank lines, `#` comments, spaces around fields and a
+byte order mark are allowed. Both files are checked whole before anything is cooked, and every cycle
+starts them afresh.
+
+In a recipe, a log and a script, a line ends at a line feed, a carriage return or the pair CR LF. Each
+counts once in line numbers, and a file may mix them.
 
 ## Locking out a quiet controller
 A controller is quiet in a round when at least two of its three peers get no report from it in time.

@@ -3,13 +3,19 @@ import ./readings { Id, Temperature, letters }
 
 pub data Line { number: Int, text: Str }
 
-// Leaves out comments, blank lines and the byte-order mark that some editors write.
+// Leaves out comments, blank lines and the byte-order mark that some editors write. A line ends at
+// LF, CR or CR LF.
 pub fn filled_lines(text: Str) -> List<Line> {
-  var lines = List<Line>()
-  for index, line in text.trim_prefix("\u{feff}").lines() {
-    (before_comment, _) = line.cut('#')
-    content = before_comment.trim()
-    if not content.is_empty() { lines.push(Line { number: index + 1, text: content }) }
+  var lines = List<Line>(), number = 0
+
+  // `Str.lines` takes care of LF and CR LF, so any CR that's left stands alone.
+  for stretch in text.trim_prefix("\u{feff}").lines() {
+    for line in stretch.split('\r') {
+      number += 1
+      (before_comment, _) = line.cut('#')
+      content = before_comment.trim()
+      if not content.is_empty() { lines.push(Line { number, text: content }) }
+    }
   }
 
   lines
