@@ -405,6 +405,18 @@ test "a byte that isn't UTF-8 is allowed only in a log's comments" with scenario
   })
 }
 
+test "a byte that isn't UTF-8 is allowed only in a recipe's comments" with scenarios {
+  with_tool(() => {
+    write_file("saved", concat(["# 116", [0xb0], "C\r\n", tuna]))
+    expect run_command("saved --healthy --noise 0")
+      == printed(["cycle 1: PASSED by A B C D in round 94, held 55 of 55; no fault"])
+    write_file("saved", concat(["# tuna\n", tuna.bytes.replace("40.0", concat(["40.0", [0xb0]]))]))
+    expect run_command("saved") == refused(
+      "recipe line 4: a temperature is a number with at most one decimal place, such as 116.5"
+    )
+  })
+}
+
 test "a script's lies are told in a replay, and explained" with scenarios {
   with_tool(() => {
     write_file(
