@@ -1071,6 +1071,44 @@ test "no file's line ends change a run" (ends: [LineEnd; 10]) with scenarios {
   })
 }
 
+// Spells a file with this comment above its first line, and after each of its lines.
+fn with_comments(file: Str, comment: [u8]) -> List<u8> {
+  var bytes = concat(["#", comment, "\n"])
+  for line in file.lines() { bytes.append(concat([line, "#", comment, "\n"])) }
+  bytes
+}
+
+test "no bytes in a file's comments change a run" (drawn: List<u8>) with scenarios {
+  (name, text) = each(plain_files)
+
+  // All but the first of these start a character that the end of the line cuts short.
+  last: u8 = each(0xb0, 0xc2, 0xe2, 0xf0)
+  comment = drawn.filter(byte => byte != '\n' and byte != '\r') + [last]
+  with_tool(() => {
+    expected = plain_replay()
+    write_file(name, with_comments(text, comment))
+    expect run_command(scripted_replay) == expected
+  })
+}
+
+type HighByte = u8 where it >= 0x80
+
+test "outside a comment, a byte that isn't UTF-8 is refused with its line" (
+  position: u16,
+  byte: HighByte,
+) with scenarios {
+  (kind, (name, text)) =
+    each(("recipe", plain_files[0]), ("log", plain_files[1]), ("script", plain_files[2]))
+  at = Int(position) % (text.size + 1)
+  with_tool(() => {
+    _ = plain_replay()
+    write_file(name, concat([text[..at], [byte], text[at..]]))
+    result = run_command(scripted_replay)
+    expect result.exit_code == 2 and result.stdout.is_empty()
+    expect result.stderr.starts_with("cook: {kind} line {text[..at].count("\n") + 1}: ")
+  })
+}
+
 const readme: [u8] = embed "../README.md"
 const example_recipe: [u8] = embed "../recipes/tuna.txt"
 const example_log: [u8] = embed "../examples/batch.csv"
