@@ -21,6 +21,7 @@ None.
     otherwise. So a controller whose reports all arrive in time is never locked out.
 11. If a replay's line doesn't say that readings disagreed, each of its medians was within 10.0
     degrees of three honest readings.
+12. A file's kind of line end, and the bytes in its comments, never change a verdict.
 
 Rules 1 to 6 hold for every log, script and lockout too.
 
@@ -73,7 +74,7 @@ Rules 1 to 6 hold for every log, script and lockout too.
 - A heading or a first round that's missing is reported on the line after the last one that isn't
   blank or a comment.
 - Words such as `round` and `all` may be in either case, as letters may. A comment may follow a
-  line's fields, and needn't be UTF-8.
+  line's fields.
 - A log's row of nothing but commas isn't a blank line, and a field can't be in quotes.
 - A verdict that the recipe gives in the log's last round stands, and isn't replaced by `log ended`.
 - `--healthy` can go with `--log`, and changes nothing. In a replay, the seed only changes what a

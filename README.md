@@ -124,7 +124,8 @@ byte order mark are allowed. Both files are checked whole before anything is coo
 starts them afresh.
 
 In a recipe, a log and a script, a line ends at a line feed, a carriage return or the pair CR LF. Each
-counts once in line numbers, and a file may mix them.
+counts once in line numbers, and a file may mix them. A comment needn't be UTF-8, but anywhere else, a
+byte that isn't is refused with its line number.
 
 ## Locking out a quiet controller
 A controller is quiet in a round when at least two of its three peers get no report from it in time.
@@ -233,6 +234,7 @@ temperature, is checked at run time, and a failed check stops the program.
 ## What's only tested
 - Reading the options, the recipe, a log's rows and a script's lines, and the messages and exit codes
   for bad ones.
+- That a file's line ends, and the bytes in its comments, don't change a run.
 - That a cycle's line shows its result truly: the verdict, the reason, the letters and every number.
 - That the summary is printed and shows its counts truly, and all of the trace and the explanation.
 - That an explanation is written out at once, and the exit codes for lost output.

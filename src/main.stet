@@ -91,13 +91,12 @@ fn read_inputs(options: Options) -> Inputs {
 
   // It only fails if a file can't be read, or is refused.
   claim fails
-    == (io.read_text failed _
-      or io.read failed _
+    == (io.read failed _
       or recipe.parse failed _
       or logbook.parse failed _
       or script.parse failed _)
 
-  var inputs = Inputs { recipe: recipe.parse(io.read_text(options.recipe.path())) }
+  var inputs = Inputs { recipe: recipe.parse(read_leniently(options.recipe.path())) }
   if options.log is some(file) {
     inputs.log = Frozen.of(logbook.parse(read_leniently(file.path()), options.faulty?.id))
   }
