@@ -30,13 +30,18 @@ Rules 1 to 6 hold for every log, script and lockout too.
 - The median of four readings is the lower of the middle two, and not their mean. If the faulty
   controller's entry is empty, it's the middle one of the other three.
 - Cooling uses the same median as the hold, so a cold liar and one cool sensor can end it.
-- A dip below the recipe's temperature pauses the hold, and doesn't restart it.
+- A dip below the recipe's temperature, of any depth, only pauses the hold, and doesn't restart it.
 - The round that ends the heating isn't hold time.
 - The first hot round after a dip is hold time.
 - There's no ceiling, so a batch isn't flagged for getting too hot.
+- A recipe's author allows for the noise. Hold time goes by the median, so a round may count while the
+  cooker is below the recipe's temperature by as much as the noise.
 - A recipe file may be any size, and is read whole.
 - Zeros after the tenths change nothing, so a log or a script takes `116.50`, as a recipe does. It
   refuses `116.55`, and also `1e2`, which a recipe takes.
+- A file's last line needs no line end, so a log that's cut off inside its last number is believed.
+- An empty script is allowed, and tells no lies.
+- A spreadsheet's `#N/A` starts a comment, like any other `#`.
 
 ### Cooking
 - The faulty controller's entry is empty unless two honest controllers heard the same value from it,

@@ -1,4 +1,5 @@
 # Reviews
+The owner has settled points 1 to 9 below. README.md and NOTES.md have today's rules.
 
 ## 2027-01-07, at 50a5a8c (after `--lockout`)
 **No bug found.**

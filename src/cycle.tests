@@ -204,6 +204,11 @@ test "a replay stops at its verdict, or else at the end of its log" {
   expect ending(replay(rounds, none)) == (:passed, 4, 2)
 }
 
+test "a dip of any depth only pauses the hold" {
+  rounds: [Readings; 5] = [[116.0; 4], [116.0; 4], [-999.9; 4], [116.0; 4], [40.0; 4]]
+  expect ending(replay(rounds, none)) == (:passed, 5, 2)
+}
+
 // A reading on one side or the other of the recipe's two temperatures.
 table Borderline | degrees: Temperature {
   cool           | 40.0

@@ -64,6 +64,11 @@ test "only the faulty controller's reading may be empty, and nobody's may be wro
     == if faulty == id { none } else { (2, :empty_reading(id)) }
 }
 
+test "a spreadsheet's #N/A starts a comment" {
+  expect rejection("{heading}1,110,#N/A,110,110", 1) == (2, :wrong_field_count)
+  expect parse("{heading}1,110,110,110,#N/A", 3).rounds == [[110.0, 110.0, 110.0, none]]
+}
+
 test "a damaged log is read or refused, with no panic" (position: u16, new_byte: u8?) {
   var text = copy example.bytes
   index = Int(position) % text.size
