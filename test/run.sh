@@ -79,6 +79,11 @@ expect_exit 0 "$PROGRAM" long --fault silent --lockout 9223372036854775807
 expect_text out 'held 2000000 of 2000000'
 if grep -F 'locked out' out; then exit 1; fi
 
+# A log that long may be all carriage returns, and its last round is still checked.
+sed 's/^100000,.*/100000,110,110,0,0/' log | tr '\n' '\r' > dead_probes
+expect_exit 0 timeout 10 "$PROGRAM" all_day --log dead_probes --faulty B
+expect_text out 'held 99998 of 99998; B was as logged; readings disagreed in round 100000'
+
 # A run that's stopped keeps the verdicts and explanations that it had reached.
 expect_while_running 'cycle 1: PASSED' "$PROGRAM" long --cycles 1000000
 sed s/116.0/200.0/ long > unreachable
