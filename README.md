@@ -61,6 +61,9 @@ A round stands for a minute, and `#` starts a comment.
 The batch is flagged if a stage isn't done within its rounds. So this hold needs 55 rounds with a
 median of 116.0 or more, and can afford 10 below that. NOTES.md has the finer points.
 
+A recipe's author has to allow for the sensors' noise. Hold time goes by the median of the readings, so
+a round may count while the cooker is below the recipe's temperature by as much as the noise.
+
 ## Replaying a log
 A log has this heading, and then rounds 1, 2, 3 and so on. examples/batch.csv is a short one:
 
@@ -130,8 +133,9 @@ byte that isn't is refused with its line number.
 ## Locking out a quiet controller
 A controller is quiet in a round when at least two of its three peers get no report from it in time.
 They needn't be the same two each round. With `--lockout N`, N quiet rounds in a row lock it out. From
-the next round to the end of the cycle, its entry is empty, whatever it sends. In the log above, B drops
-out in round 2 and comes back reading low. Locked out, it no longer costs the batch round 3:
+the next round to the end of the cycle, its entry is empty, whatever it sends. The verdict's line gives
+the last of the N quiet rounds. In the log above, B drops out in round 2 and comes back reading low.
+Locked out, it no longer costs the batch round 3:
 
     $ tmp/cook recipes/tuna.txt --log examples/batch.csv --faulty B --lockout 1 --trace
     round actual      A      B      C      D median   held  stage    valves
