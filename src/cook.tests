@@ -1,4 +1,5 @@
-const short = Recipe {
+// Few enough rounds that a test can try every history.
+const seven_rounds = Recipe {
   heat_to: 116.0,
   heat_limit: 2,
   hold_for: 2,
@@ -8,7 +9,7 @@ const short = Recipe {
 }
 
 fn cooked(medians: [Temperature?]) -> Cook {
-  var cook = Cook(short)
+  var cook = Cook(seven_rounds)
   for median in medians { cook = cook.after(median) }
   cook
 }
@@ -73,7 +74,7 @@ test "the valves are shut after each kind of verdict" {
 }
 
 test "the hottest possible recipe just asks for steam" {
-  recipe = Recipe { ..short, heat_to: Temperature.units(Int.max_value()) }
+  recipe = Recipe { ..seven_rounds, heat_to: Temperature.units(Int.max_value()) }
   expect Cook(recipe).valves(20.0) == :steam
 }
 

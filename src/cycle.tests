@@ -1,6 +1,6 @@
 import ./logbook
 import ./readings { letters, per_controller }
-import ./samples { tuna }
+import ./samples { quick, tuna }
 
 const healthy = Setup { recipe: tuna, culprit: none, source: :cooker(Conditions { noise: 0.0 }) }
 
@@ -183,8 +183,6 @@ test "a late controller is given the readings of the round before" {
   }
 }
 
-const short = Recipe { ..tuna, heat_limit: 3, hold_for: 2, hold_limit: 4, cool_limit: 3 }
-
 fn replay(rounds: [Readings], culprit: Culprit?) -> Setup {
   var text = "round,A,B,C,D"
   for at, sensed in rounds {
@@ -192,7 +190,7 @@ fn replay(rounds: [Readings], culprit: Culprit?) -> Setup {
     text.add("\n{at + 1},{cells.join(",")}")
   }
 
-  Setup { recipe: short, culprit, source: :log(Frozen.of(logbook.parse(text, culprit?.id))) }
+  Setup { recipe: quick, culprit, source: :log(Frozen.of(logbook.parse(text, culprit?.id))) }
 }
 
 test "a replay stops at its verdict, or else at the end of its log" {

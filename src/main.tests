@@ -1,21 +1,17 @@
 // These tests run the real main on a simulated machine.
 import server/scenarios { CommandResult, run_command, start_command, write_file }
 import ./readings { Id, Temperature, letters }
+import ./recipe { Recipe }
+import ./samples { mild, no_slack, quick, recipe_text, tuna }
 
-const tuna = """
-  heat to 116.0 within 30 rounds
-  hold for 55 rounds within 65 rounds
-  cool to 40.0 within 30 rounds
-  """
+// Runs a scene on a machine that has the tool, and these files.
+fn with_files(files: [(Str, [u8])], scene: fn()) {
+  scenarios.run(main, autostart: false, files: files, scene)
+}
 
-const quick = """
-  heat to 116.0 within 3 rounds
-  hold for 2 rounds within 4 rounds
-  cool to 40.0 within 3 rounds
-  """
-
-fn with_tool(scene: fn()) {
-  scenarios.run(main, autostart: false, files: [("tuna", tuna), ("recipe.txt", quick)], scene)
+// Runs a scene on a machine whose only file is this recipe, as recipe.txt.
+fn with_recipe(steps: Recipe, scene: fn()) {
+  with_files([("recipe.txt", recipe_text(steps))], scene)
 }
 
 fn printed(lines: [Str]) -> CommandResult { CommandResult { stdout: lines.join("\n") + "\n" } }
@@ -25,10 +21,10 @@ fn refused(message: Str) -> CommandResult {
 }
 
 test "each cycle's verdict is printed" with scenarios {
-  with_tool(() => {
-    expect run_command("tuna --healthy --noise 0")
+  with_recipe(tuna, () => {
+    expect run_command("recipe.txt --healthy --noise 0")
       == printed(["cycle 1: PASSED by A B C D in round 94, held 55 of 55; no fault"])
-    expect run_command("tuna --cycles 2 --noise 0 --faulty a --fault silent") == printed([
+    expect run_command("recipe.txt --cycles 2 --noise 0 --faulty a --fault silent") == printed([
       "cycle 1: PASSED by B C D in round 94, held 55 of 55; A was silent",
       "cycle 2: PASSED by B C D in round 94, held 55 of 55; A was silent",
       "2 passed, 0 flagged",
@@ -37,9 +33,9 @@ test "each cycle's verdict is printed" with scenarios {
 }
 
 test "a flagged cycle says why" with scenarios {
-  with_tool(() => {
+  with_recipe(tuna, () => {
     outages = "--outage 1-15 --outage 16-30"
-    expect run_command("tuna --cycles 2 --faulty C --fault hot {outages}") == printed([
+    expect run_command("recipe.txt --cycles 2 --faulty C --fault hot {outages}") == printed([
       "cycle 1: FLAGGED (heated too slowly) by A B D in round 30, held 0 of 55; C was lying hot",
       "cycle 2: FLAGGED (heated too slowly) by A B D in round 30, held 0 of 55; C was lying hot",
       "0 passed, 2 flagged",
@@ -48,13 +44,13 @@ test "a flagged cycle says why" with scenarios {
 }
 
 test "a short hold and a slow cooling each have their own reason" with scenarios {
-  with_tool(() => {
+  with_recipe(tuna, () => {
     // The hold starts at 117.7 degrees. Losing 0.5 a round, it stays hot enough for three rounds.
-    expect run_command("tuna --healthy --noise 0 --outage 19-99") == printed([
+    expect run_command("recipe.txt --healthy --noise 0 --outage 19-99") == printed([
       "cycle 1: FLAGGED (too little hold time) by A B C D in round 84, held 3 of 55; no fault",
     ])
 
-    write_file("icy", tuna.replace("40.0", "10.0"))
+    write_file("icy", recipe_text(Recipe { ..tuna, cool_to: 10.0 }))
     expect run_command("icy --healthy --noise 0") == printed([
       "cycle 1: FLAGGED (cooled too slowly) by A B C D in round 104, held 55 of 55; no fault",
     ])
@@ -62,8 +58,8 @@ test "a short hold and a slow cooling each have their own reason" with scenarios
 }
 
 test "the summary counts a mix of verdicts" with scenarios {
-  with_tool(() => {
-    lines = run_command("tuna --cycles 20 --noise 8").stdout.lines()
+  with_recipe(tuna, () => {
+    lines = run_command("recipe.txt --cycles 20 --noise 8").stdout.lines()
     passed = lines.count(line => line.contains("PASSED"))
     expect 0 < passed < 20 and lines.size == 21
     expect lines[20] == "{passed} passed, {lines.count(line => line.contains("FLAGGED"))} flagged"
@@ -71,7 +67,7 @@ test "the summary counts a mix of verdicts" with scenarios {
 }
 
 test "each controller and fault that's chosen is the one that's named" with scenarios {
-  with_tool(() => {
+  with_recipe(tuna, () => {
     for (arguments, honest, blame) in [
       ("--faulty A --fault silent", "B C D", "A was silent"),
       ("--faulty B --fault lossy", "A C D", "B was losing messages"),
@@ -81,39 +77,39 @@ test "each controller and fault that's chosen is the one that's named" with scen
       ("--faulty c --fault two-faced", "A B D", "C was two-faced"),
       ("--faulty d --fault babbling", "A B C", "D was babbling"),
     ] {
-      expect run_command("tuna --noise 0 {arguments}")
+      expect run_command("recipe.txt --noise 0 {arguments}")
         == printed(["cycle 1: PASSED by {honest} in round 94, held 55 of 55; {blame}"])
     }
   })
 }
 
 test "a seed repeats its run, and more cycles only add to it" with scenarios {
-  with_tool(() => {
-    three = run_command("tuna --seed 7 --cycles 3").stdout
-    expect run_command("tuna --seed 7 --cycles 5").stdout.lines()[..3] == three.lines()[..3]
-    expect run_command("tuna --seed 8 --cycles 3").stdout != three
+  with_recipe(tuna, () => {
+    three = run_command("recipe.txt --seed 7 --cycles 3").stdout
+    expect run_command("recipe.txt --seed 7 --cycles 5").stdout.lines()[..3] == three.lines()[..3]
+    expect run_command("recipe.txt --seed 8 --cycles 3").stdout != three
   })
 }
 
 test "the faulty controller and its fault are drawn for each cycle" with scenarios {
-  with_tool(() => {
-    lines = run_command("tuna --cycles 200").stdout.lines().map(line => Text(line))
+  with_recipe(tuna, () => {
+    lines = run_command("recipe.txt --cycles 200").stdout.lines().map(line => Text(line))
     blames = lines.filter_map(line => line.cut(';').1.map(blame => Text(blame)))
     expect Set.of(blames).size == 4 * 7
   })
 }
 
 test "a bad recipe is refused" with scenarios {
-  with_tool(() => {
+  with_files([], () => {
     expect run_command("missing") == refused("\"missing\": no such file or folder")
-    write_file("bad", tuna.replace("65", "54"))
+    write_file("bad", recipe_text(tuna).replace("65", "54"))
     expect run_command("bad")
       == refused("recipe line 2: the hold is longer than its own limit, so no batch could pass")
   })
 }
 
 test "each mistake in a recipe has its own message" with scenarios {
-  with_tool(() => {
+  with_files([], () => {
     for (right, wrong, message) in [
       ("heat", "warm", "1: expected `heat to DEGREES within N rounds`"),
       ("hold", "wait", "2: expected `hold for N rounds within N rounds`"),
@@ -127,14 +123,14 @@ test "each mistake in a recipe has its own message" with scenarios {
       ("55", "0", "2: a number of rounds is a whole number from 1 to 2^63 - 1"),
       ("40.0", "116.0", "3: the cooling temperature has to be below the heating temperature"),
     ] {
-      write_file("bad", tuna.replace(right, wrong))
+      write_file("bad", recipe_text(tuna).replace(right, wrong))
       expect run_command("bad") == refused("recipe line {message}")
     }
   })
 }
 
 test "a bad option is refused" with scenarios {
-  with_tool(() => {
+  with_recipe(tuna, () => {
     for (arguments, message) in [
       ("--cycles 0", "--cycles must be at least 1"),
       ("--noise -1", "--noise must be 0 to 100"),
@@ -159,74 +155,77 @@ test "a bad option is refused" with scenarios {
       ("--script lies.txt --healthy", "--script needs --faulty"),
       ("--script lies.txt --faulty A --fault hot", "--script can't go with --fault"),
     ] {
-      expect run_command("tuna {arguments}") == refused("{message} (see --help)")
+      expect run_command("recipe.txt {arguments}") == refused("{message} (see --help)")
     }
   })
 }
 
 test "an option with a value can't be repeated, but a flag can" with scenarios {
-  with_tool(() => {
+  with_recipe(tuna, () => {
     for option in ["--cycles 2", "--seed 2", "--fault hot", "--noise 1", "--explain 2"] {
-      expect run_command("tuna {option} {option}")
+      expect run_command("recipe.txt {option} {option}")
         == refused("{option.cut(' ').0} was given twice (see --help)")
     }
 
-    once = run_command("tuna --trace --healthy")
+    once = run_command("recipe.txt --trace --healthy")
     expect once.exit_code == 0
-    expect run_command("tuna --trace --trace --healthy --healthy") == once
+    expect run_command("recipe.txt --trace --trace --healthy --healthy") == once
   })
 }
 
 test "the defaults are one cycle, seed 1 and half a degree of noise" with scenarios {
-  with_tool(() => {
-    expect run_command("tuna --trace")
-      == run_command("tuna --trace --cycles 1 --seed 1 --noise 0.5")
+  with_recipe(tuna, () => {
+    expect run_command("recipe.txt --trace")
+      == run_command("recipe.txt --trace --cycles 1 --seed 1 --noise 0.5")
   })
 }
 
 test "a reader that goes away ends the tool with 141" with scenarios {
-  with_tool(() => {
-    process = start_command("tuna")
+  with_recipe(tuna, () => {
+    process = start_command("recipe.txt")
     process.close_output()
     expect process.wait_for_exit(1m) == 141
   })
 }
 
-const short = """
-  heat to 40 within 5 rounds
-  hold for 2 rounds within 3 rounds
-  cool to 39 within 5 rounds
-  """
-
 test "a trace shows each round" with scenarios {
-  with_tool(() => {
-    write_file("short", short)
-    expect run_command("short --trace --noise 0 --faulty D --fault hot --outage 3-3") == printed([
-      "round actual      A      B      C      D median   held  stage    valves",
-      "    1   20.0   20.0   20.0   20.0   50.0   20.0      0  heating  steam",
-      "    2   31.5   31.5   31.5   31.5   61.5   31.5      0  heating  steam",
-      "    3   41.8   41.8   41.8   41.8   71.8   41.8      0  holding  shut (outage)",
-      "    4   41.7   41.7   41.7   41.7   71.7   41.7      1  holding  shut",
-      "    5   41.6   41.6   41.6   41.6   71.6   41.6      2  cooling  water",
-      "    6   39.8   39.8   39.8   39.8   69.8   39.8      2  cooling  water",
-      "    7   38.0   38.0   38.0   38.0   68.0   38.0      2  done     shut",
-      "cycle 1: PASSED by A B C in round 7, held 2 of 2; D was lying hot",
-    ])
+  lukewarm = Recipe {
+    heat_to: 40.0,
+    heat_limit: 5,
+    hold_for: 2,
+    hold_limit: 3,
+    cool_to: 39.0,
+    cool_limit: 5,
+  }
+
+  with_recipe(lukewarm, () => {
+    expect run_command("recipe.txt --trace --noise 0 --faulty D --fault hot --outage 3-3")
+      == printed([
+        "round actual      A      B      C      D median   held  stage    valves",
+        "    1   20.0   20.0   20.0   20.0   50.0   20.0      0  heating  steam",
+        "    2   31.5   31.5   31.5   31.5   61.5   31.5      0  heating  steam",
+        "    3   41.8   41.8   41.8   41.8   71.8   41.8      0  holding  shut (outage)",
+        "    4   41.7   41.7   41.7   41.7   71.7   41.7      1  holding  shut",
+        "    5   41.6   41.6   41.6   41.6   71.6   41.6      2  cooling  water",
+        "    6   39.8   39.8   39.8   39.8   69.8   39.8      2  cooling  water",
+        "    7   38.0   38.0   38.0   38.0   68.0   38.0      2  done     shut",
+        "cycle 1: PASSED by A B C in round 7, held 2 of 2; D was lying hot",
+      ])
   })
 }
 
 test "a seed's noise is the same for every fault" with scenarios {
-  with_tool(() => {
-    healthy = Text(run_command("tuna --trace --healthy").stdout.lines()[3].first_bytes(33))
+  with_recipe(tuna, () => {
+    healthy = Text(run_command("recipe.txt --trace --healthy").stdout.lines()[3].first_bytes(33))
     for fault in ["lossy", "babbling"] {
-      expect run_command("tuna --trace --faulty D --fault {fault}").stdout.contains(healthy)
+      expect run_command("recipe.txt --trace --faulty D --fault {fault}").stdout.contains(healthy)
     }
   })
 }
 
 test "an explanation shows each honest controller's majorities" with scenarios {
-  with_tool(() => {
-    expect run_command("tuna --explain 2 --noise 0 --faulty B --fault cold") == printed([
+  with_recipe(tuna, () => {
+    expect run_command("recipe.txt --explain 2 --noise 0 --faulty B --fault cold") == printed([
       "",
       "A in round 2:",
       "                A      B      C      D",
@@ -258,23 +257,24 @@ test "an explanation shows each honest controller's majorities" with scenarios {
 }
 
 test "late messages are shown as missing" with scenarios {
-  with_tool(() => {
-    lines = run_command("tuna --explain 2 --noise 0 --faulty B --fault late").stdout.lines()
+  with_recipe(tuna, () => {
+    lines = run_command("recipe.txt --explain 2 --noise 0 --faulty B --fault late").stdout.lines()
     expect lines[3] == "  heard      31.5      -   31.5   31.5"
     expect lines[4] == "  B relays      .      .      -      -"
   })
 }
 
 test "a round that the cycle doesn't reach isn't explained" with scenarios {
-  with_tool(() => {
-    expect run_command("tuna --healthy --noise 0 --explain 94").stdout.contains("D in round 94:")
-    expect run_command("tuna --healthy --noise 0 --explain 95")
+  with_recipe(tuna, () => {
+    expect run_command("recipe.txt --healthy --noise 0 --explain 94").stdout
+      .contains("D in round 94:")
+    expect run_command("recipe.txt --healthy --noise 0 --explain 95")
       == printed(["cycle 1: PASSED by A B C D in round 94, held 55 of 55; no fault"])
   })
 }
 
 test "a spreadsheet's log is replayed as far as its verdict" with scenarios {
-  with_tool(() => {
+  with_recipe(quick, () => {
     log = """
       \u{feff}round,A,B,C,D
       # batch 12
@@ -304,7 +304,7 @@ test "a spreadsheet's log is replayed as far as its verdict" with scenarios {
 }
 
 test "a faulty controller is as logged, gaps and all, until the log ends" with scenarios {
-  with_tool(() => {
+  with_recipe(quick, () => {
     write_file(
       "log.csv",
       """
@@ -329,7 +329,7 @@ test "a faulty controller is as logged, gaps and all, until the log ends" with s
 }
 
 test "a fault acts on the logged readings, and each cycle starts the log afresh" with scenarios {
-  with_tool(() => {
+  with_recipe(quick, () => {
     write_file(
       "log.csv",
       """
@@ -363,7 +363,7 @@ test "a fault acts on the logged readings, and each cycle starts the log afresh"
 }
 
 test "a log is checked whole, and each mistake has its own message" with scenarios {
-  with_tool(() => {
+  with_recipe(quick, () => {
     log = "round,A,B,C,D\n1,116,116,116,116\n2,117,,117,117\n3,117,117,117,117\n4,30,30,30,30\n\n"
     degrees = "degrees run from -999.9 to 9999.9, with at most one decimal place"
     for (text, message) in [
@@ -383,7 +383,7 @@ test "a log is checked whole, and each mistake has its own message" with scenari
 }
 
 test "a log may have zeros after the tenths, but no hundredths" with scenarios {
-  with_tool(() => {
+  with_recipe(quick, () => {
     log = "round,A,B,C,D\n1,116.50,116.00,116.10,116.20\n"
     write_file("log.csv", log)
     expect run_command("recipe.txt --log log.csv --trace").stdout.lines()[1]
@@ -396,7 +396,7 @@ test "a log may have zeros after the tenths, but no hundredths" with scenarios {
 }
 
 test "a byte that isn't UTF-8 is allowed only in a log's comments" with scenarios {
-  with_tool(() => {
+  with_recipe(quick, () => {
     write_file("log.csv", concat(["round,A,B,C,D\n1,20,20,20,20 # ", [0xb0], "C\n"]))
     expect run_command("recipe.txt --log log.csv --healthy")
       == printed(["cycle 1: FLAGGED (log ended) by A B C D in round 1, held 0 of 2; no fault"])
@@ -406,11 +406,12 @@ test "a byte that isn't UTF-8 is allowed only in a log's comments" with scenario
 }
 
 test "a byte that isn't UTF-8 is allowed only in a recipe's comments" with scenarios {
-  with_tool(() => {
-    write_file("saved", concat(["# 116", [0xb0], "C\r\n", tuna]))
+  with_files([], () => {
+    write_file("saved", concat(["# 116", [0xb0], "C\r\n", recipe_text(tuna)]))
     expect run_command("saved --healthy --noise 0")
       == printed(["cycle 1: PASSED by A B C D in round 94, held 55 of 55; no fault"])
-    write_file("saved", concat(["# tuna\n", tuna.bytes.replace("40.0", concat(["40.0", [0xb0]]))]))
+    spoiled = recipe_text(tuna).bytes.replace("40.0", concat(["40.0", [0xb0]]))
+    write_file("saved", concat(["# tuna\n", spoiled]))
     expect run_command("saved") == refused(
       "recipe line 4: a temperature is a number with at most one decimal place, such as 116.5"
     )
@@ -418,7 +419,7 @@ test "a byte that isn't UTF-8 is allowed only in a recipe's comments" with scena
 }
 
 test "a script's lies are told in a replay, and explained" with scenarios {
-  with_tool(() => {
+  with_recipe(quick, () => {
     write_file(
       "log.csv",
       """
@@ -481,15 +482,7 @@ test "a script's lies are told in a replay, and explained" with scenarios {
 }
 
 test "a script's lies are told on the toy cooker" with scenarios {
-  with_tool(() => {
-    write_file(
-      "recipe.txt",
-      """
-        heat to 50.0 within 5 rounds
-        hold for 2 rounds within 2 rounds
-        cool to 48.0 within 3 rounds
-        """,
-    )
+  with_recipe(mild, () => {
     write_file(
       "lies.txt",
       """
@@ -517,7 +510,7 @@ test "a script's lies are told on the toy cooker" with scenarios {
 }
 
 test "a script is checked whole, and each mistake has its own message" with scenarios {
-  with_tool(() => {
+  with_recipe(quick, () => {
     for (line, message) in [
       ("900 relay C to B lost", "the peer can't be the faulty controller"),
       (
@@ -551,16 +544,16 @@ test "a script is checked whole, and each mistake has its own message" with scen
 }
 
 test "each cycle starts the script afresh, and has the noise that a fault would" with scenarios {
-  with_tool(() => {
+  with_recipe(tuna, () => {
     write_file("lies.txt", "1-200 report to all adds 30\n")
-    run = "tuna --trace --seed 7 --cycles 3 --faulty B"
+    run = "recipe.txt --trace --seed 7 --cycles 3 --faulty B"
     expect run_command("{run} --script lies.txt").stdout
       == run_command("{run} --fault hot").stdout.replace("lying hot", "scripted")
   })
 }
 
 test "a controller that comes back cold stays locked out, and costs no hold time" with scenarios {
-  with_tool(() => {
+  with_recipe(quick, () => {
     write_file(
       "log.csv",
       """
@@ -589,7 +582,7 @@ test "a controller that comes back cold stays locked out, and costs no hold time
 }
 
 test "a report starts the count again, however wrong it is" with scenarios {
-  with_tool(() => {
+  with_recipe(quick, () => {
     write_file(
       "log.csv",
       """
@@ -616,7 +609,7 @@ test "a report starts the count again, however wrong it is" with scenarios {
 
 test "a lockout changes only an explanation's lists, and each cycle starts without it"
     with scenarios {
-  with_tool(() => {
+  with_recipe(quick, () => {
     write_file(
       "log.csv",
       """
@@ -680,7 +673,7 @@ test "a lockout changes only an explanation's lists, and each cycle starts witho
 }
 
 test "a controller that tells each peer something else isn't locked out" with scenarios {
-  with_tool(() => {
+  with_recipe(quick, () => {
     write_file(
       "log.csv",
       """
@@ -714,15 +707,7 @@ test "a controller that tells each peer something else isn't locked out" with sc
 }
 
 test "a late report counts as none" with scenarios {
-  with_tool(() => {
-    write_file(
-      "recipe.txt",
-      """
-        heat to 50.0 within 5 rounds
-        hold for 2 rounds within 2 rounds
-        cool to 48.0 within 9 rounds
-        """,
-    )
+  with_recipe(Recipe { ..mild, cool_limit: 9 }, () => {
     expect run_command("recipe.txt --noise 0 --faulty A --fault late --lockout 3") == printed([
       "cycle 1: PASSED by B C D in round 11, held 2 of 2; A was a round late, locked out in round 3",
     ])
@@ -731,7 +716,7 @@ test "a late report counts as none" with scenarios {
 
 test "a lockout in the last round is reported, and both files may have zeros after the tenths"
     with scenarios {
-  with_tool(() => {
+  with_recipe(quick, () => {
     write_file(
       "log.csv",
       """
@@ -755,8 +740,8 @@ test "a lockout in the last round is reported, and both files may have zeros aft
 
 test "a controller that goes quiet to one peer is locked out by none, and to two by all"
     with scenarios {
-  with_tool(() => {
-    run = "tuna --noise 0 --faulty B --script lies.txt --explain 3"
+  with_recipe(tuna, () => {
+    run = "recipe.txt --noise 0 --faulty B --script lies.txt --explain 3"
     write_file("lies.txt", "1-2 report to A lost\n")
     expect run_command("{run} --lockout 2") == run_command(run)
 
@@ -767,9 +752,10 @@ test "a controller that goes quiet to one peer is locked out by none, and to two
   })
 }
 
-// Replays a batch whose hold has no round to spare, and which B can spoil by reading cold.
+const six_in_a_row = Recipe { ..quick, hold_for: 6, hold_limit: 6 }
+
+// Replays a batch that just meets `six_in_a_row`, and which B can spoil by reading cold.
 fn replay_with_lockout(lies: Str) -> CommandResult {
-  write_file("recipe.txt", quick.replace("2 rounds within 4", "6 rounds within 6"))
   var log = "round,A,B,C,D\n"
   for round in 1..=7 { log.add("{round},115.9,116.2,116.1,116.2\n") }
   write_file("log.csv", log + "8,39.0,39.0,39.0,39.0\n")
@@ -778,7 +764,7 @@ fn replay_with_lockout(lies: Str) -> CommandResult {
 }
 
 test "a controller that's missing to different peers by turns is locked out" with scenarios {
-  with_tool(() => {
+  with_recipe(six_in_a_row, () => {
     lies = """
       1-6 report to A lost
       1 report to C lost
@@ -805,7 +791,7 @@ test "a controller that's missing to different peers by turns is locked out" wit
 }
 
 test "a round that isn't quiet starts the count again" with scenarios {
-  with_tool(() => {
+  with_recipe(six_in_a_row, () => {
     lies = """
       1-4 report to A lost
       1 report to C lost
@@ -829,7 +815,7 @@ test "a round that isn't quiet starts the count again" with scenarios {
 }
 
 test "a controller that's never missing to two peers at once stays in" with scenarios {
-  with_tool(() => {
+  with_recipe(six_in_a_row, () => {
     expect replay_with_lockout("1-2 report to A lost\n6-7 report to C lost\n") == printed([
       "round actual      A      B      C      D median   held  stage    valves",
       "    1      -  115.9  116.2  116.1  116.2  116.1      0  holding  steam",
@@ -846,17 +832,16 @@ test "a controller that's never missing to two peers at once stays in" with scen
 }
 
 test "a lockout changes nothing when every report arrives" with scenarios {
-  with_tool(() => {
+  with_recipe(tuna, () => {
     for fault in ["--healthy", "--fault hot", "--fault cold", "--fault two-faced"] {
-      run = "tuna --cycles 2 --trace --explain 5 {fault}"
+      run = "recipe.txt --cycles 2 --trace --explain 5 {fault}"
       expect run_command("{run} --lockout 1") == run_command(run)
     }
   })
 }
 
 test "two dead probes that pass a hot batch are reported" with scenarios {
-  with_tool(() => {
-    write_file("recipe.txt", quick.replace("within 4", "within 2"))
+  with_recipe(no_slack, () => {
     write_file(
       "log.csv",
       """
@@ -881,7 +866,7 @@ test "two dead probes that pass a hot batch are reported" with scenarios {
 
 test "three readings within 10.0 degrees agree, and rounds after the verdict don't count"
     with scenarios {
-  with_tool(() => {
+  with_recipe(quick, () => {
     write_file(
       "log.csv",
       """
@@ -907,7 +892,7 @@ test "three readings within 10.0 degrees agree, and rounds after the verdict don
 }
 
 test "each cycle's line ends with the last round whose honest readings disagreed" with scenarios {
-  with_tool(() => {
+  with_recipe(quick, () => {
     write_file(
       "log.csv",
       """
@@ -939,8 +924,9 @@ test "each cycle's line ends with the last round whose honest readings disagreed
 }
 
 test "the toy cooker's readings are never said to disagree, however noisy" with scenarios {
-  with_tool(() => {
-    expect run_command("tuna --healthy --noise 100 --cycles 5").stdout.count("; no fault\n") == 5
+  with_recipe(tuna, () => {
+    expect run_command("recipe.txt --healthy --noise 100 --cycles 5").stdout.count("; no fault\n")
+      == 5
   })
 }
 
@@ -958,7 +944,7 @@ test "any replay's line names the last cooked round in which no three honest rea
   rest: List<[Probe; 4]>,
   faulty: Id?,
 ) with scenarios {
-  with_tool(() => {
+  with_recipe(quick, () => {
     rows = [first] + rest
     var log = "round,A,B,C,D\n"
     for at, row in rows {
@@ -991,17 +977,10 @@ const close_call = """
   4,39.0,39.1,39.2,39.3
   """
 
-const no_slack = """
-  heat to 116.0 within 3 rounds
-  hold for 2 rounds within 2 rounds
-  cool to 40.0 within 3 rounds
-  """
-
 const scripted_replay = "recipe.txt --log log.csv --script lies.txt --faulty B --trace"
 
 test "a script's lines may end in bare carriage returns" with scenarios {
-  with_tool(() => {
-    write_file("recipe.txt", no_slack + "\n")
+  with_recipe(no_slack, () => {
     write_file("log.csv", close_call + "\n")
     write_file("lies.txt", "# lies\r1-4 report to all adds 0.4\r")
     expect run_command(scripted_replay) == printed([
@@ -1016,8 +995,8 @@ test "a script's lines may end in bare carriage returns" with scenarios {
 }
 
 test "a file may mix its line ends, and each counts once" with scenarios {
-  with_tool(() => {
-    write_file("recipe.txt", "# batch 12\n{no_slack}\n".replace("\n", "\r"))
+  with_files([], () => {
+    write_file("recipe.txt", "# batch 12\n{recipe_text(no_slack)}\n".replace("\n", "\r"))
     write_file("log.csv", "# batch 12\n{close_call}\n".replace("\n", "\r"))
     write_file(
       "lies.txt",
@@ -1048,8 +1027,8 @@ fn with_line_ends(file: Str, ends: [LineEnd; 10]) -> Text {
 // The batch passes only if both of these lies are told.
 const needed_lies = "2 report to A adds 0.4\n2 report to C adds 0.4"
 
-const plain_files: [(Str, Str); 3] = [
-  ("recipe.txt", no_slack),
+const plain_files: [(Str, Text); 3] = [
+  ("recipe.txt", recipe_text(no_slack)),
   ("log.csv", close_call),
   ("lies.txt", needed_lies),
 ]
@@ -1064,7 +1043,7 @@ fn plain_replay() -> CommandResult {
 
 test "no file's line ends change a run" (ends: [LineEnd; 10]) with scenarios {
   (name, text) = each(plain_files)
-  with_tool(() => {
+  with_files([], () => {
     expected = plain_replay()
     write_file(name, with_line_ends(text, ends))
     expect run_command(scripted_replay) == expected
@@ -1084,7 +1063,7 @@ test "no bytes in a file's comments change a run" (drawn: List<u8>) with scenari
   // All but the first of these start a character that the end of the line cuts short.
   last: u8 = each(0xb0, 0xc2, 0xe2, 0xf0)
   comment = drawn.filter(byte => byte != '\n' and byte != '\r') + [last]
-  with_tool(() => {
+  with_files([], () => {
     expected = plain_replay()
     write_file(name, with_comments(text, comment))
     expect run_command(scripted_replay) == expected
@@ -1100,7 +1079,7 @@ test "outside a comment, a byte that isn't UTF-8 is refused with its line" (
   (kind, (name, text)) =
     each(("recipe", plain_files[0]), ("log", plain_files[1]), ("script", plain_files[2]))
   at = Int(position) % (text.size + 1)
-  with_tool(() => {
+  with_files([], () => {
     _ = plain_replay()
     write_file(name, concat([text[..at], [byte], text[at..]]))
     result = run_command(scripted_replay)
@@ -1128,7 +1107,7 @@ fn readme_samples() -> List<Text> {
 }
 
 test "the README's commands print what it shows" with scenarios {
-  scenarios.run(main, autostart: false, files: [("recipes/tuna.txt", example_recipe)], () => {
+  with_files([("recipes/tuna.txt", example_recipe)], () => {
     write_file("examples/batch.csv", example_log)
     write_file("examples/lies.txt", example_script)
     sessions = readme_samples()

@@ -1,4 +1,4 @@
-import ./samples { tuna }
+import ./samples { recipe_text, tuna }
 
 const example: [u8] = embed "../recipes/tuna.txt"
 
@@ -18,14 +18,7 @@ test "comments, spacing and Windows files are accepted" {
   expect parse(text.replace("\n", "\r\n")) == tuna
 }
 
-test "any recipe reads back" (recipe: Recipe) {
-  text = """
-    heat to {recipe.heat_to} within {recipe.heat_limit} rounds
-    hold for {recipe.hold_for} rounds within {recipe.hold_limit} rounds
-    cool to {recipe.cool_to} within {recipe.cool_limit} rounds
-    """
-  expect parse(text) == recipe
-}
+test "any recipe reads back" (recipe: Recipe) { expect parse(recipe_text(recipe)) == recipe }
 
 test "the three steps have to be there, in order" {
   expect rejection("") == (1, :expected_heat)
