@@ -5,272 +5,19 @@ import ./recipe { Recipe }
 import ./samples { mild, no_slack, quick, recipe_text, tuna }
 
 // Runs a scene on a machine that has the tool, and these files.
-fn with_files(files: [(Str, [u8])], scene: fn()) {
+pub fn with_files(files: [(Str, [u8])], scene: fn()) {
   scenarios.run(main, autostart: false, files: files, scene)
 }
 
 // Runs a scene on a machine whose only file is this recipe, as recipe.txt.
-fn with_recipe(steps: Recipe, scene: fn()) {
+pub fn with_recipe(steps: Recipe, scene: fn()) {
   with_files([("recipe.txt", recipe_text(steps))], scene)
 }
 
-fn printed(lines: [Str]) -> CommandResult { CommandResult { stdout: lines.join("\n") + "\n" } }
+pub fn printed(lines: [Str]) -> CommandResult { CommandResult { stdout: lines.join("\n") + "\n" } }
 
-fn refused(message: Str) -> CommandResult {
+pub fn refused(message: Str) -> CommandResult {
   CommandResult { exit_code: 2, stderr: "cook: {message}\n" }
-}
-
-test "each cycle's verdict is printed" with scenarios {
-  with_recipe(tuna, () => {
-    expect run_command("recipe.txt --healthy --noise 0")
-      == printed(["cycle 1: PASSED by A B C D in round 94, held 55 of 55; no fault"])
-    expect run_command("recipe.txt --cycles 2 --noise 0 --faulty a --fault silent") == printed([
-      "cycle 1: PASSED by B C D in round 94, held 55 of 55; A was silent",
-      "cycle 2: PASSED by B C D in round 94, held 55 of 55; A was silent",
-      "2 passed, 0 flagged",
-    ])
-  })
-}
-
-test "a flagged cycle says why" with scenarios {
-  with_recipe(tuna, () => {
-    outages = "--outage 1-15 --outage 16-30"
-    expect run_command("recipe.txt --cycles 2 --faulty C --fault hot {outages}") == printed([
-      "cycle 1: FLAGGED (heated too slowly) by A B D in round 30, held 0 of 55; C was lying hot",
-      "cycle 2: FLAGGED (heated too slowly) by A B D in round 30, held 0 of 55; C was lying hot",
-      "0 passed, 2 flagged",
-    ])
-  })
-}
-
-test "a short hold and a slow cooling each have their own reason" with scenarios {
-  with_recipe(tuna, () => {
-    // The hold starts at 117.7 degrees. Losing 0.5 a round, it stays hot enough for three rounds.
-    expect run_command("recipe.txt --healthy --noise 0 --outage 19-99") == printed([
-      "cycle 1: FLAGGED (too little hold time) by A B C D in round 84, held 3 of 55; no fault",
-    ])
-
-    write_file("icy", recipe_text(Recipe { ..tuna, cool_to: 10.0 }))
-    expect run_command("icy --healthy --noise 0") == printed([
-      "cycle 1: FLAGGED (cooled too slowly) by A B C D in round 104, held 55 of 55; no fault",
-    ])
-  })
-}
-
-test "the summary counts a mix of verdicts" with scenarios {
-  with_recipe(tuna, () => {
-    lines = run_command("recipe.txt --cycles 20 --noise 8").stdout.lines()
-    passed = lines.count(line => line.contains("PASSED"))
-    expect 0 < passed < 20 and lines.size == 21
-    expect lines[20] == "{passed} passed, {lines.count(line => line.contains("FLAGGED"))} flagged"
-  })
-}
-
-test "each controller and fault that's chosen is the one that's named" with scenarios {
-  with_recipe(tuna, () => {
-    for (arguments, honest, blame) in [
-      ("--faulty A --fault silent", "B C D", "A was silent"),
-      ("--faulty B --fault lossy", "A C D", "B was losing messages"),
-      ("--faulty C --fault late", "A B D", "C was a round late"),
-      ("--faulty D --fault hot", "A B C", "D was lying hot"),
-      ("--faulty b --fault cold", "A C D", "B was lying cold"),
-      ("--faulty c --fault two-faced", "A B D", "C was two-faced"),
-      ("--faulty d --fault babbling", "A B C", "D was babbling"),
-    ] {
-      expect run_command("recipe.txt --noise 0 {arguments}")
-        == printed(["cycle 1: PASSED by {honest} in round 94, held 55 of 55; {blame}"])
-    }
-  })
-}
-
-test "a seed repeats its run, and more cycles only add to it" with scenarios {
-  with_recipe(tuna, () => {
-    three = run_command("recipe.txt --seed 7 --cycles 3").stdout
-    expect run_command("recipe.txt --seed 7 --cycles 5").stdout.lines()[..3] == three.lines()[..3]
-    expect run_command("recipe.txt --seed 8 --cycles 3").stdout != three
-  })
-}
-
-test "the faulty controller and its fault are drawn for each cycle" with scenarios {
-  with_recipe(tuna, () => {
-    lines = run_command("recipe.txt --cycles 200").stdout.lines().map(line => Text(line))
-    blames = lines.filter_map(line => line.cut(';').1.map(blame => Text(blame)))
-    expect Set.of(blames).size == 4 * 7
-  })
-}
-
-test "a bad recipe is refused" with scenarios {
-  with_files([], () => {
-    expect run_command("missing") == refused("\"missing\": no such file or folder")
-    write_file("bad", recipe_text(tuna).replace("65", "54"))
-    expect run_command("bad")
-      == refused("recipe line 2: the hold is longer than its own limit, so no batch could pass")
-  })
-}
-
-test "each mistake in a recipe has its own message" with scenarios {
-  with_files([], () => {
-    for (right, wrong, message) in [
-      ("heat", "warm", "1: expected `heat to DEGREES within N rounds`"),
-      ("hold", "wait", "2: expected `hold for N rounds within N rounds`"),
-      ("cool", "chill", "3: expected `cool to DEGREES within N rounds`"),
-      ("cool", "cool to 50 within 9 rounds\ncool", "4: nothing may follow the cooling step"),
-      (
-        "116.0",
-        "hot",
-        "1: a temperature is a number with at most one decimal place, such as 116.5",
-      ),
-      ("55", "0", "2: a number of rounds is a whole number from 1 to 2^63 - 1"),
-      ("40.0", "116.0", "3: the cooling temperature has to be below the heating temperature"),
-    ] {
-      write_file("bad", recipe_text(tuna).replace(right, wrong))
-      expect run_command("bad") == refused("recipe line {message}")
-    }
-  })
-}
-
-test "a bad option is refused" with scenarios {
-  with_recipe(tuna, () => {
-    for (arguments, message) in [
-      ("--cycles 0", "--cycles must be at least 1"),
-      ("--noise -1", "--noise must be 0 to 100"),
-      ("--faulty E", "--faulty must be A, B, C or D"),
-      ("--faulty A --faulty B", "--faulty was given twice"),
-      ("--outage 9-8", "--outage must be a first and a last round, such as 30-37"),
-      ("--outage 0-8", "--outage must be a first and a last round, such as 30-37"),
-      ("--outage 8", "--outage must be a first and a last round, such as 30-37"),
-      ("--noise 100.1", "--noise must be 0 to 100"),
-      ("--explain 0", "--explain must be at least 1"),
-      ("--lockout 0", "--lockout must be at least 1"),
-      ("--lockout -1", "--lockout must be at least 1"),
-      ("--lockout 1.5", "--lockout has to be an integer"),
-      ("--lockout 2 --lockout 2", "--lockout was given twice"),
-      ("--healthy --faulty A", "--healthy can't go with --faulty or --fault"),
-      ("--healthy --fault hot", "--healthy can't go with --faulty or --fault"),
-      ("--log log.csv --noise 0.5", "--log can't go with --noise"),
-      ("--log log.csv --outage 1-2", "--log can't go with --outage"),
-      ("--log log.csv --fault hot", "with --log, --fault needs --faulty"),
-      ("--log log.csv --log log.csv", "--log was given twice"),
-      ("--script lies.txt", "--script needs --faulty"),
-      ("--script lies.txt --healthy", "--script needs --faulty"),
-      ("--script lies.txt --faulty A --fault hot", "--script can't go with --fault"),
-    ] {
-      expect run_command("recipe.txt {arguments}") == refused("{message} (see --help)")
-    }
-  })
-}
-
-test "an option with a value can't be repeated, but a flag can" with scenarios {
-  with_recipe(tuna, () => {
-    for option in ["--cycles 2", "--seed 2", "--fault hot", "--noise 1", "--explain 2"] {
-      expect run_command("recipe.txt {option} {option}")
-        == refused("{option.cut(' ').0} was given twice (see --help)")
-    }
-
-    once = run_command("recipe.txt --trace --healthy")
-    expect once.exit_code == 0
-    expect run_command("recipe.txt --trace --trace --healthy --healthy") == once
-  })
-}
-
-test "the defaults are one cycle, seed 1 and half a degree of noise" with scenarios {
-  with_recipe(tuna, () => {
-    expect run_command("recipe.txt --trace")
-      == run_command("recipe.txt --trace --cycles 1 --seed 1 --noise 0.5")
-  })
-}
-
-test "a reader that goes away ends the tool with 141" with scenarios {
-  with_recipe(tuna, () => {
-    process = start_command("recipe.txt")
-    process.close_output()
-    expect process.wait_for_exit(1m) == 141
-  })
-}
-
-test "a trace shows each round" with scenarios {
-  lukewarm = Recipe {
-    heat_to: 40.0,
-    heat_limit: 5,
-    hold_for: 2,
-    hold_limit: 3,
-    cool_to: 39.0,
-    cool_limit: 5,
-  }
-
-  with_recipe(lukewarm, () => {
-    expect run_command("recipe.txt --trace --noise 0 --faulty D --fault hot --outage 3-3")
-      == printed([
-        "round actual      A      B      C      D median   held  stage    valves",
-        "    1   20.0   20.0   20.0   20.0   50.0   20.0      0  heating  steam",
-        "    2   31.5   31.5   31.5   31.5   61.5   31.5      0  heating  steam",
-        "    3   41.8   41.8   41.8   41.8   71.8   41.8      0  holding  shut (outage)",
-        "    4   41.7   41.7   41.7   41.7   71.7   41.7      1  holding  shut",
-        "    5   41.6   41.6   41.6   41.6   71.6   41.6      2  cooling  water",
-        "    6   39.8   39.8   39.8   39.8   69.8   39.8      2  cooling  water",
-        "    7   38.0   38.0   38.0   38.0   68.0   38.0      2  done     shut",
-        "cycle 1: PASSED by A B C in round 7, held 2 of 2; D was lying hot",
-      ])
-  })
-}
-
-test "a seed's noise is the same for every fault" with scenarios {
-  with_recipe(tuna, () => {
-    healthy = Text(run_command("recipe.txt --trace --healthy").stdout.lines()[3].first_bytes(33))
-    for fault in ["lossy", "babbling"] {
-      expect run_command("recipe.txt --trace --faulty D --fault {fault}").stdout.contains(healthy)
-    }
-  })
-}
-
-test "an explanation shows each honest controller's majorities" with scenarios {
-  with_recipe(tuna, () => {
-    expect run_command("recipe.txt --explain 2 --noise 0 --faulty B --fault cold") == printed([
-      "",
-      "A in round 2:",
-      "                A      B      C      D",
-      "  heard      31.5    1.5   31.5   31.5",
-      "  B relays      .      .    1.5    1.5",
-      "  C relays      .    1.5      .   31.5",
-      "  D relays      .    1.5   31.5      .",
-      "  list       31.5    1.5   31.5   31.5",
-      "",
-      "C in round 2:",
-      "                A      B      C      D",
-      "  heard      31.5    1.5   31.5   31.5",
-      "  A relays      .    1.5      .   31.5",
-      "  B relays    1.5      .      .    1.5",
-      "  D relays   31.5    1.5      .      .",
-      "  list       31.5    1.5   31.5   31.5",
-      "",
-      "D in round 2:",
-      "                A      B      C      D",
-      "  heard      31.5    1.5   31.5   31.5",
-      "  A relays      .    1.5   31.5      .",
-      "  B relays    1.5      .    1.5      .",
-      "  C relays   31.5    1.5      .      .",
-      "  list       31.5    1.5   31.5   31.5",
-      "",
-      "cycle 1: PASSED by A C D in round 94, held 55 of 55; B was lying cold",
-    ])
-  })
-}
-
-test "late messages are shown as missing" with scenarios {
-  with_recipe(tuna, () => {
-    lines = run_command("recipe.txt --explain 2 --noise 0 --faulty B --fault late").stdout.lines()
-    expect lines[3] == "  heard      31.5      -   31.5   31.5"
-    expect lines[4] == "  B relays      .      .      -      -"
-  })
-}
-
-test "a round that the cycle doesn't reach isn't explained" with scenarios {
-  with_recipe(tuna, () => {
-    expect run_command("recipe.txt --healthy --noise 0 --explain 94").stdout
-      .contains("D in round 94:")
-    expect run_command("recipe.txt --healthy --noise 0 --explain 95")
-      == printed(["cycle 1: PASSED by A B C D in round 94, held 55 of 55; no fault"])
-  })
 }
 
 test "a spreadsheet's log is replayed as far as its verdict" with scenarios {
