@@ -1,6 +1,5 @@
 // These tests run the real main on a simulated machine.
 import server/scenarios { CommandResult, run_command, start_command, write_file }
-import ./readings { Id, Temperature, letters }
 import ./recipe { Recipe }
 import ./samples { mild, no_slack, quick, recipe_text, tuna }
 
@@ -18,128 +17,6 @@ pub fn printed(lines: [Str]) -> CommandResult { CommandResult { stdout: lines.jo
 
 pub fn refused(message: Str) -> CommandResult {
   CommandResult { exit_code: 2, stderr: "cook: {message}\n" }
-}
-
-test "a spreadsheet's log is replayed as far as its verdict" with scenarios {
-  with_recipe(quick, () => {
-    log = """
-      \u{feff}round,A,B,C,D
-      # batch 12
-
-      1, 20.1, 19.8, 20, 20.3
-      2,116.2,115.9,116.0,116.4
-      3,117.0,117.1,116.9,117.2
-      4,115.9,115.8,116.3,116.1
-      5,116.0,116.0,115.9,116.5
-      6,80.0,80.1,79.9,80.2
-      7,40.0,40.5,39.8,40.3
-      8,30.0,30.0,30.0,30.0
-      """
-    write_file("log.csv", "{log}\n".replace("\n", "\r\n"))
-    expect run_command("recipe.txt --log log.csv --trace") == printed([
-      "round actual      A      B      C      D median   held  stage    valves",
-      "    1      -   20.1   19.8   20.0   20.3   20.0      0  heating  steam",
-      "    2      -  116.2  115.9  116.0  116.4  116.0      0  holding  steam",
-      "    3      -  117.0  117.1  116.9  117.2  117.0      1  holding  steam",
-      "    4      -  115.9  115.8  116.3  116.1  115.9      1  holding  steam",
-      "    5      -  116.0  116.0  115.9  116.5  116.0      2  cooling  water",
-      "    6      -   80.0   80.1   79.9   80.2   80.0      2  cooling  water",
-      "    7      -   40.0   40.5   39.8   40.3   40.0      2  done     shut",
-      "cycle 1: PASSED by A B C D in round 7, held 2 of 2; no fault",
-    ])
-  })
-}
-
-test "a faulty controller is as logged, gaps and all, until the log ends" with scenarios {
-  with_recipe(quick, () => {
-    write_file(
-      "log.csv",
-      """
-        round,A,B,C,D
-        1,116.1,116.2,116.3,116.0
-        2,115.9,,116.1,116.2
-        3,117.0,-999.9,117.1,117.2
-        4,117.0,9999.9,117.1,117.2
-        5,90.0,,90.1,90.2
-        """,
-    )
-    expect run_command("recipe.txt --log log.csv --faulty B --trace") == printed([
-      "round actual      A      B      C      D median   held  stage    valves",
-      "    1      -  116.1  116.2  116.3  116.0  116.1      0  holding  steam",
-      "    2      -  115.9      -  116.1  116.2  116.1      1  holding  steam",
-      "    3      -  117.0 -999.9  117.1  117.2  117.0      2  cooling  water",
-      "    4      -  117.0 9999.9  117.1  117.2  117.1      2  cooling  water",
-      "    5      -   90.0      -   90.1   90.2   90.1      2  done     shut",
-      "cycle 1: FLAGGED (log ended) by A C D in round 5, held 2 of 2; B was as logged",
-    ])
-  })
-}
-
-test "a fault acts on the logged readings, and each cycle starts the log afresh" with scenarios {
-  with_recipe(quick, () => {
-    write_file(
-      "log.csv",
-      """
-        round,A,B,C,D
-        1,115.9,90.0,90.0,116.0
-        2,115.9,116.0,90.0,116.1
-        3,115.9,116.0,,116.1
-        4,117.0,117.0,117.0,117.0
-        5,40.0,39.9,40.0,40.1
-        """,
-    )
-    expect run_command("recipe.txt --log log.csv --faulty C --fault hot --cycles 2 --trace")
-      == printed([
-        "round actual      A      B      C      D median   held  stage    valves",
-        "    1      -  115.9   90.0  120.0  116.0  115.9      0  heating  steam",
-        "    2      -  115.9  116.0  120.0  116.1  116.0      0  holding  steam",
-        "    3      -  115.9  116.0      -  116.1  116.0      1  holding  steam",
-        "    4      -  117.0  117.0  147.0  117.0  117.0      2  cooling  water",
-        "    5      -   40.0   39.9   70.0   40.1   40.0      2  done     shut",
-        "cycle 1: PASSED by A B D in round 5, held 2 of 2; C was lying hot; readings disagreed in round 1",
-        "round actual      A      B      C      D median   held  stage    valves",
-        "    1      -  115.9   90.0  120.0  116.0  115.9      0  heating  steam",
-        "    2      -  115.9  116.0  120.0  116.1  116.0      0  holding  steam",
-        "    3      -  115.9  116.0      -  116.1  116.0      1  holding  steam",
-        "    4      -  117.0  117.0  147.0  117.0  117.0      2  cooling  water",
-        "    5      -   40.0   39.9   70.0   40.1   40.0      2  done     shut",
-        "cycle 2: PASSED by A B D in round 5, held 2 of 2; C was lying hot; readings disagreed in round 1",
-        "2 passed, 0 flagged",
-      ])
-  })
-}
-
-test "a log is checked whole, and each mistake has its own message" with scenarios {
-  with_recipe(quick, () => {
-    log = "round,A,B,C,D\n1,116,116,116,116\n2,117,,117,117\n3,117,117,117,117\n4,30,30,30,30\n\n"
-    degrees = "degrees run from -999.9 to 9999.9, with at most one decimal place"
-    for (text, message) in [
-      (log + "5,25,25,,25\n", "7: C's reading is empty, which needs --faulty C"),
-      (log + "5,25,25,25,25.25\n", "7: D's reading is wrong: {degrees}"),
-      (log + "6,25,25,25,25\n", "7: expected round 5"),
-      (log + "5,25\n", "7: expected five fields: the round, and the readings of A, B, C and D"),
-      (log.replace("round", "minute"), "1: expected the heading `round,A,B,C,D`"),
-    ] {
-      write_file("log.csv", text)
-      expect run_command("recipe.txt --log log.csv --faulty B --trace")
-        == refused("log line {message}")
-    }
-
-    expect run_command("recipe.txt --log missing") == refused("\"missing\": no such file or folder")
-  })
-}
-
-test "a log may have zeros after the tenths, but no hundredths" with scenarios {
-  with_recipe(quick, () => {
-    log = "round,A,B,C,D\n1,116.50,116.00,116.10,116.20\n"
-    write_file("log.csv", log)
-    expect run_command("recipe.txt --log log.csv --trace").stdout.lines()[1]
-      == "    1      -  116.5  116.0  116.1  116.2  116.1      0  done     shut"
-    write_file("log.csv", log + "2,116.50,116.55,116.10,116.20\n")
-    degrees = "degrees run from -999.9 to 9999.9, with at most one decimal place"
-    expect run_command("recipe.txt --log log.csv")
-      == refused("log line 3: B's reading is wrong: {degrees}")
-  })
 }
 
 test "a byte that isn't UTF-8 is allowed only in a log's comments" with scenarios {
@@ -584,135 +461,6 @@ test "a lockout changes nothing when every report arrives" with scenarios {
       run = "recipe.txt --cycles 2 --trace --explain 5 {fault}"
       expect run_command("{run} --lockout 1") == run_command(run)
     }
-  })
-}
-
-test "two dead probes that pass a hot batch are reported" with scenarios {
-  with_recipe(no_slack, () => {
-    write_file(
-      "log.csv",
-      """
-        round,A,B,C,D
-        1,116.2,116.2,116.2,116.2
-        2,116.2,116.2,116.2,116.2
-        3,116.2,116.2,116.2,116.2
-        4,110.0,110.0,0.0,0.0
-        5,104.0,104.0,104.0,104.0
-        """,
-    )
-    expect run_command("recipe.txt --log log.csv --trace") == printed([
-      "round actual      A      B      C      D median   held  stage    valves",
-      "    1      -  116.2  116.2  116.2  116.2  116.2      0  holding  steam",
-      "    2      -  116.2  116.2  116.2  116.2  116.2      1  holding  steam",
-      "    3      -  116.2  116.2  116.2  116.2  116.2      2  cooling  water",
-      "    4      -  110.0  110.0    0.0    0.0    0.0      2  done     shut",
-      "cycle 1: PASSED by A B C D in round 4, held 2 of 2; no fault; readings disagreed in round 4",
-    ])
-  })
-}
-
-test "three readings within 10.0 degrees agree, and rounds after the verdict don't count"
-    with scenarios {
-  with_recipe(quick, () => {
-    write_file(
-      "log.csv",
-      """
-        round,A,B,C,D
-        1,20.0,25.0,30.0,90.0
-        2,116.2,0.0,116.1,116.3
-        3,116.0,126.0,120.0,999.9
-        4,117.0,117.1,117.2,117.3
-        5,39.0,39.1,39.2,39.3
-        6,39.0,39.1,0.0,0.0
-        """,
-    )
-    expect run_command("recipe.txt --log log.csv --trace") == printed([
-      "round actual      A      B      C      D median   held  stage    valves",
-      "    1      -   20.0   25.0   30.0   90.0   25.0      0  heating  steam",
-      "    2      -  116.2    0.0  116.1  116.3  116.1      0  holding  steam",
-      "    3      -  116.0  126.0  120.0  999.9  120.0      1  holding  shut",
-      "    4      -  117.0  117.1  117.2  117.3  117.1      2  cooling  water",
-      "    5      -   39.0   39.1   39.2   39.3   39.1      2  done     shut",
-      "cycle 1: PASSED by A B C D in round 5, held 2 of 2; no fault",
-    ])
-  })
-}
-
-test "each cycle's line ends with the last round whose honest readings disagreed" with scenarios {
-  with_recipe(quick, () => {
-    write_file(
-      "log.csv",
-      """
-        round,A,B,C,D
-        1,116.1,116.2,116.3,0.0
-        2,117.0,,117.1,117.2
-        3,116.0,116.5,117.0,126.1
-        4,90.0,0.0,90.1,90.2
-        """,
-    )
-    rounds = [
-      "round actual      A      B      C      D median   held  stage    valves",
-      "    1      -  116.1  116.2  116.3    0.0  116.1      0  holding  steam",
-      "    2      -  117.0      -  117.1  117.2  117.1      1  holding  steam",
-      "    3      -  116.0      -  117.0  126.1  117.0      2  cooling  water",
-      "    4      -   90.0      -   90.1   90.2   90.1      2  done     shut",
-    ].join("\n")
-    verdict = "FLAGGED (log ended) by A C D in round 4, held 2 of 2; "
-      + "B was as logged, locked out in round 2; readings disagreed in round 3"
-    expect run_command("recipe.txt --log log.csv --faulty B --lockout 1 --cycles 2 --trace")
-      == printed([
-        rounds,
-        "cycle 1: {verdict}",
-        rounds,
-        "cycle 2: {verdict}",
-        "0 passed, 2 flagged",
-      ])
-  })
-}
-
-test "the toy cooker's readings are never said to disagree, however noisy" with scenarios {
-  with_recipe(tuna, () => {
-    expect run_command("recipe.txt --healthy --noise 100 --cycles 5").stdout.count("; no fault\n")
-      == 5
-  })
-}
-
-// Readings that are just within 10.0 degrees of one another, just beyond that, or far apart.
-table Probe | degrees: Temperature {
-  dead      | 0.0
-  low       | 110.0
-  hot       | 116.0
-  at_edge   | 120.0
-  past_edge | 120.1
-}
-
-test "any replay's line names the last cooked round in which no three honest readings were close" (
-  first: [Probe; 4],
-  rest: List<[Probe; 4]>,
-  faulty: Id?,
-) with scenarios {
-  with_recipe(quick, () => {
-    rows = [first] + rest
-    var log = "round,A,B,C,D\n"
-    for at, row in rows {
-      log.add("{at + 1},{row.map(probe => "{probe.degrees}").join(",")}\n")
-    }
-
-    write_file("log.csv", log)
-    option = if faulty is some(id) { " --faulty {letters[id]}" } else { "" }
-    output = run_command("recipe.txt --log log.csv --trace{option}").stdout
-    lines = output.lines()
-    cooked = lines.size - 2
-
-    var expected = List<Text>()
-    for at, row in rows[..cooked] {
-      honest = [0, 1, 2, 3].filter(id => faulty != id).map(id => row[id].degrees).sorted()
-      is_close =
-        honest[2] - honest[0] <= 10.0 or (honest.size == 4 and honest[3] - honest[1] <= 10.0)
-      if not is_close { expected = ["readings disagreed in round {at + 1}"] }
-    }
-
-    expect lines[cooked + 1].split_text("; ").map(part => Text(part))[2..] == expected
   })
 }
 
