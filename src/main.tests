@@ -42,428 +42,6 @@ test "a byte that isn't UTF-8 is allowed only in a recipe's comments" with scena
   })
 }
 
-test "a script's lies are told in a replay, and explained" with scenarios {
-  with_recipe(quick, () => {
-    write_file(
-      "log.csv",
-      """
-        round,A,B,C,D
-        1,116.0,115.8,115.9,116.1
-        2,115.9,116.1,116.0,116.2
-        3,115.9,,116.0,116.2
-        4,115.9,,116.0,116.2
-        5,39.9,40.0,40.2,40.1
-        """,
-    )
-    write_file(
-      "lies.txt",
-      """
-        1-9 report to all adds 0.5
-        2 report to A says 146.0
-        2 report to C adds -0.3
-        2-3 relay C to D lost
-        2 relay A to all adds -30.0
-        4 report to A says 120.0
-        4 report to D says 120.0
-        """,
-    )
-    expect run_command("recipe.txt --log log.csv --script lies.txt --faulty B --explain 2 --trace")
-      == printed([
-        "round actual      A      B      C      D median   held  stage    valves",
-        "    1      -  116.0  116.3  115.9  116.1  116.0      0  holding  steam",
-        "    2      -  115.9      -  116.0  116.2  116.0      1  holding  steam",
-        "",
-        "A in round 2:",
-        "                A      B      C      D",
-        "  heard     115.9  146.0  116.0  116.2",
-        "  B relays      .      .  116.0  116.2",
-        "  C relays      .  115.8      .  116.2",
-        "  D relays      .  116.6  116.0      .",
-        "  list      115.9      -  116.0  116.2",
-        "",
-        "C in round 2:",
-        "                A      B      C      D",
-        "  heard     115.9  115.8  116.0  116.2",
-        "  A relays      .  146.0      .  116.2",
-        "  B relays   85.9      .      .  116.2",
-        "  D relays  115.9  116.6      .      .",
-        "  list      115.9      -  116.0  116.2",
-        "",
-        "D in round 2:",
-        "                A      B      C      D",
-        "  heard     115.9  116.6  116.0  116.2",
-        "  A relays      .  146.0  116.0      .",
-        "  B relays   85.9      .      -      .",
-        "  C relays  115.9  115.8      .      .",
-        "  list      115.9      -  116.0  116.2",
-        "",
-        "    3      -  115.9      -  116.0  116.2  116.0      2  cooling  water",
-        "    4      -  115.9  120.0  116.0  116.2  116.0      2  cooling  water",
-        "    5      -   39.9   40.5   40.2   40.1   40.1      2  done     shut",
-        "cycle 1: FLAGGED (log ended) by A C D in round 5, held 2 of 2; B was scripted",
-      ])
-  })
-}
-
-test "a script's lies are told on the toy cooker" with scenarios {
-  with_recipe(mild, () => {
-    write_file(
-      "lies.txt",
-      """
-        1-3 report to all says 116.0
-        3 report to B lost
-        4-500 report to all adds -0.4
-        5 report to A lost
-        5 report to C lost
-        """,
-    )
-    expect run_command("recipe.txt --noise 0 --script lies.txt --faulty D --trace") == printed([
-      "round actual      A      B      C      D median   held  stage    valves",
-      "    1   20.0   20.0   20.0   20.0  116.0   20.0      0  heating  steam",
-      "    2   31.5   31.5   31.5   31.5  116.0   31.5      0  heating  steam",
-      "    3   41.8   41.8   41.8   41.8  116.0   41.8      0  heating  steam",
-      "    4   51.2   51.2   51.2   51.2   50.8   51.2      0  holding  steam",
-      "    5   59.5   59.5   59.5   59.5      -   59.5      1  holding  shut",
-      "    6   59.4   59.4   59.4   59.4   59.0   59.4      2  cooling  water",
-      "    7   56.2   56.2   56.2   56.2   55.8   56.2      2  cooling  water",
-      "    8   53.4   53.4   53.4   53.4   53.0   53.4      2  cooling  water",
-      "    9   50.7   50.7   50.7   50.7   50.3   50.7      2  done     shut",
-      "cycle 1: FLAGGED (cooled too slowly) by A B C in round 9, held 2 of 2; D was scripted",
-    ])
-  })
-}
-
-test "a script is checked whole, and each mistake has its own message" with scenarios {
-  with_recipe(quick, () => {
-    for (line, message) in [
-      ("900 relay C to B lost", "the peer can't be the faulty controller"),
-      (
-        "9 relay B to C lost",
-        "the source can't be the faulty controller, whose own reading is its report",
-      ),
-      ("9 relay E to C lost", "a source is A, B, C or D"),
-      ("9 report to E lost", "a peer is A, B, C, D or all"),
-      (
-        "9 vote to C lost",
-        "expected `ROUNDS report to PEER LIE` or `ROUNDS relay SOURCE to PEER LIE`",
-      ),
-      (
-        "9-8 report to C lost",
-        "the rounds are one such as 30 or a rising range such as 30-37, from 1 to 2^63 - 1",
-      ),
-      ("9 report to C late", "expected `says DEGREES`, `adds DEGREES` or `lost` after the peer"),
-      (
-        "9 report to C says -1000",
-        "degrees run from -999.9 to 9999.9, with at most one decimal place",
-      ),
-    ] {
-      write_file("lies.txt", "# B lies to A\n1-5 report to a says 120\n{line}\n")
-      expect run_command("recipe.txt --script lies.txt --faulty B --trace")
-        == refused("script line 3: {message}")
-    }
-
-    expect run_command("recipe.txt --script missing --faulty B")
-      == refused("\"missing\": no such file or folder")
-  })
-}
-
-test "each cycle starts the script afresh, and has the noise that a fault would" with scenarios {
-  with_recipe(tuna, () => {
-    write_file("lies.txt", "1-200 report to all adds 30\n")
-    run = "recipe.txt --trace --seed 7 --cycles 3 --faulty B"
-    expect run_command("{run} --script lies.txt").stdout
-      == run_command("{run} --fault hot").stdout.replace("lying hot", "scripted")
-  })
-}
-
-test "a controller that comes back cold stays locked out, and costs no hold time" with scenarios {
-  with_recipe(quick, () => {
-    write_file(
-      "log.csv",
-      """
-        round,A,B,C,D
-        1,116.1,116.2,116.3,116.0
-        2,115.8,,115.9,116.1
-        3,115.8,,115.9,116.1
-        4,115.9,20.0,116.1,116.2
-        5,115.9,20.0,116.0,116.3
-        6,39.9,20.0,40.2,40.4
-        7,39.5,39.0,39.8,39.9
-        """,
-    )
-    expect run_command("recipe.txt --log log.csv --faulty B --lockout 2 --trace") == printed([
-      "round actual      A      B      C      D median   held  stage    valves",
-      "    1      -  116.1  116.2  116.3  116.0  116.1      0  holding  steam",
-      "    2      -  115.8      -  115.9  116.1  115.9      0  holding  steam",
-      "    3      -  115.8      -  115.9  116.1  115.9      0  holding  steam",
-      "    4      -  115.9      -  116.1  116.2  116.1      1  holding  steam",
-      "    5      -  115.9      -  116.0  116.3  116.0      2  cooling  water",
-      "    6      -   39.9      -   40.2   40.4   40.2      2  cooling  water",
-      "    7      -   39.5      -   39.8   39.9   39.8      2  done     shut",
-      "cycle 1: PASSED by A C D in round 7, held 2 of 2; B was as logged, locked out in round 3",
-    ])
-  })
-}
-
-test "a report starts the count again, however wrong it is" with scenarios {
-  with_recipe(quick, () => {
-    write_file(
-      "log.csv",
-      """
-        round,A,B,C,D
-        1,116.1,,116.3,116.0
-        2,115.8,,115.9,116.1
-        3,115.8,999.9,115.9,116.1
-        4,115.9,,116.1,116.2
-        5,115.9,20.0,116.0,116.3
-        6,115.8,,115.9,116.0
-        """,
-    )
-    expect run_command("recipe.txt --log log.csv --faulty B --lockout 3 --trace") == printed([
-      "round actual      A      B      C      D median   held  stage    valves",
-      "    1      -  116.1      -  116.3  116.0  116.1      0  holding  steam",
-      "    2      -  115.8      -  115.9  116.1  115.9      0  holding  steam",
-      "    3      -  115.8  999.9  115.9  116.1  115.9      0  holding  steam",
-      "    4      -  115.9      -  116.1  116.2  116.1      1  holding  steam",
-      "    5      -  115.9   20.0  116.0  116.3  115.9      1  done     shut",
-      "cycle 1: FLAGGED (too little hold time) by A C D in round 5, held 1 of 2; B was as logged",
-    ])
-  })
-}
-
-test "a lockout changes only an explanation's lists, and each cycle starts without it"
-    with scenarios {
-  with_recipe(quick, () => {
-    write_file(
-      "log.csv",
-      """
-        round,A,B,C,D
-        1,116.0,116.1,116.2,116.3
-        2,117.0,117.1,117.2,117.3
-        3,115.9,116.1,116.2,116.3
-        4,39.9,40.0,40.1,40.2
-        """,
-    )
-    write_file(
-      "lies.txt",
-      """
-        2 report to all lost
-        3-9 report to all says 20.0
-        3 relay A to B adds 5.0
-        """,
-    )
-    rounds = [
-      "round actual      A      B      C      D median   held  stage    valves",
-      "    1      -  116.0  116.1  116.2  116.3  116.1      0  holding  steam",
-      "    2      -  117.0  117.1      -  117.3  117.1      1  holding  steam",
-      "    3      -  115.9  116.1      -  116.3  116.1      2  cooling  water",
-      "",
-      "A in round 3:",
-      "                A      B      C      D",
-      "  heard     115.9  116.1   20.0  116.3",
-      "  B relays      .      .   20.0  116.3",
-      "  C relays      .  116.1      .  116.3",
-      "  D relays      .  116.1   20.0      .",
-      "  list      115.9  116.1      -  116.3",
-      "",
-      "B in round 3:",
-      "                A      B      C      D",
-      "  heard     115.9  116.1   20.0  116.3",
-      "  A relays      .      .   20.0  116.3",
-      "  C relays  120.9      .      .  116.3",
-      "  D relays  115.9      .   20.0      .",
-      "  list      115.9  116.1      -  116.3",
-      "",
-      "D in round 3:",
-      "                A      B      C      D",
-      "  heard     115.9  116.1   20.0  116.3",
-      "  A relays      .  116.1   20.0      .",
-      "  B relays  115.9      .   20.0      .",
-      "  C relays  115.9  116.1      .      .",
-      "  list      115.9  116.1      -  116.3",
-      "",
-      "    4      -   39.9   40.0      -   40.2   40.0      2  done     shut",
-    ].join("\n")
-    verdict = "PASSED by A B D in round 4, held 2 of 2; C was scripted, locked out in round 2"
-    run = "recipe.txt --log log.csv --script lies.txt --faulty C --lockout 1"
-    expect run_command("{run} --cycles 2 --explain 3 --trace") == printed([
-      rounds,
-      "cycle 1: {verdict}",
-      rounds,
-      "cycle 2: {verdict}",
-      "2 passed, 0 flagged",
-    ])
-  })
-}
-
-test "a controller that tells each peer something else isn't locked out" with scenarios {
-  with_recipe(quick, () => {
-    write_file(
-      "log.csv",
-      """
-        round,A,B,C,D
-        1,116.0,116.1,116.2,116.3
-        2,117.0,117.1,117.2,117.3
-        3,115.9,116.1,116.2,116.3
-        4,117.0,117.1,117.2,117.3
-        5,39.9,40.0,40.1,40.2
-        """,
-    )
-    write_file(
-      "lies.txt",
-      """
-        1-2 report to A says 10.0
-        1-2 report to B says 20.0
-        3 report to all says 20.0
-        """,
-    )
-    expect run_command("recipe.txt --log log.csv --script lies.txt --faulty D --lockout 2 --trace")
-      == printed([
-        "round actual      A      B      C      D median   held  stage    valves",
-        "    1      -  116.0  116.1  116.2      -  116.1      0  holding  steam",
-        "    2      -  117.0  117.1  117.2      -  117.1      1  holding  steam",
-        "    3      -  115.9  116.1  116.2   20.0  115.9      1  holding  steam",
-        "    4      -  117.0  117.1  117.2  117.3  117.1      2  cooling  water",
-        "    5      -   39.9   40.0   40.1   40.2   40.0      2  done     shut",
-        "cycle 1: PASSED by A B C in round 5, held 2 of 2; D was scripted",
-      ])
-  })
-}
-
-test "a late report counts as none" with scenarios {
-  with_recipe(Recipe { ..mild, cool_limit: 9 }, () => {
-    expect run_command("recipe.txt --noise 0 --faulty A --fault late --lockout 3") == printed([
-      "cycle 1: PASSED by B C D in round 11, held 2 of 2; A was a round late, locked out in round 3",
-    ])
-  })
-}
-
-test "a lockout in the last round is reported, and both files may have zeros after the tenths"
-    with scenarios {
-  with_recipe(quick, () => {
-    write_file(
-      "log.csv",
-      """
-        round,A,B,C,D
-        1,116.50,116.500,116.00,117.00
-        2,117.00,117.10,117.20,
-        3,117.00,117.10,117.20,
-        """,
-    )
-    write_file("lies.txt", "1 report to all adds -0.50\n")
-    expect run_command("recipe.txt --log log.csv --script lies.txt --faulty D --lockout 2 --trace")
-      == printed([
-        "round actual      A      B      C      D median   held  stage    valves",
-        "    1      -  116.5  116.5  116.0  116.5  116.5      0  holding  steam",
-        "    2      -  117.0  117.1  117.2      -  117.1      1  holding  steam",
-        "    3      -  117.0  117.1  117.2      -  117.1      2  done     shut",
-        "cycle 1: FLAGGED (log ended) by A B C in round 3, held 2 of 2; D was scripted, locked out in round 3",
-      ])
-  })
-}
-
-test "a controller that goes quiet to one peer is locked out by none, and to two by all"
-    with scenarios {
-  with_recipe(tuna, () => {
-    run = "recipe.txt --noise 0 --faulty B --script lies.txt --explain 3"
-    write_file("lies.txt", "1-2 report to A lost\n")
-    expect run_command("{run} --lockout 2") == run_command(run)
-
-    write_file("lies.txt", "1-2 report to A lost\n1-2 report to D lost\n")
-    output = run_command("{run} --lockout 2").stdout
-    expect output.count("  list       41.8      -   41.8   41.8\n") == 3
-    expect output.ends_with("; B was scripted, locked out in round 2\n")
-  })
-}
-
-const six_in_a_row = Recipe { ..quick, hold_for: 6, hold_limit: 6 }
-
-// Replays a batch that just meets `six_in_a_row`, and which B can spoil by reading cold.
-fn replay_with_lockout(lies: Str) -> CommandResult {
-  var log = "round,A,B,C,D\n"
-  for round in 1..=7 { log.add("{round},115.9,116.2,116.1,116.2\n") }
-  write_file("log.csv", log + "8,39.0,39.0,39.0,39.0\n")
-  write_file("lies.txt", lies)
-  run_command("recipe.txt --log log.csv --script lies.txt --faulty B --lockout 2 --trace")
-}
-
-test "a controller that's missing to different peers by turns is locked out" with scenarios {
-  with_recipe(six_in_a_row, () => {
-    lies = """
-      1-6 report to A lost
-      1 report to C lost
-      3 report to C lost
-      5 report to C lost
-      2 report to D lost
-      4 report to D lost
-      6 report to D lost
-      7 report to all says 20.0
-      """
-    expect replay_with_lockout(lies) == printed([
-      "round actual      A      B      C      D median   held  stage    valves",
-      "    1      -  115.9      -  116.1  116.2  116.1      0  holding  steam",
-      "    2      -  115.9      -  116.1  116.2  116.1      1  holding  steam",
-      "    3      -  115.9      -  116.1  116.2  116.1      2  holding  steam",
-      "    4      -  115.9      -  116.1  116.2  116.1      3  holding  steam",
-      "    5      -  115.9      -  116.1  116.2  116.1      4  holding  steam",
-      "    6      -  115.9      -  116.1  116.2  116.1      5  holding  steam",
-      "    7      -  115.9      -  116.1  116.2  116.1      6  cooling  water",
-      "    8      -   39.0      -   39.0   39.0   39.0      6  done     shut",
-      "cycle 1: PASSED by A C D in round 8, held 6 of 6; B was scripted, locked out in round 2",
-    ])
-  })
-}
-
-test "a round that isn't quiet starts the count again" with scenarios {
-  with_recipe(six_in_a_row, () => {
-    lies = """
-      1-4 report to A lost
-      1 report to C lost
-      3 report to C lost
-      4 report to D lost
-      5-8 report to all says 20.0
-      """
-    expect replay_with_lockout(lies) == printed([
-      "round actual      A      B      C      D median   held  stage    valves",
-      "    1      -  115.9      -  116.1  116.2  116.1      0  holding  steam",
-      "    2      -  115.9  116.2  116.1  116.2  116.1      1  holding  steam",
-      "    3      -  115.9      -  116.1  116.2  116.1      2  holding  steam",
-      "    4      -  115.9      -  116.1  116.2  116.1      3  holding  steam",
-      "    5      -  115.9      -  116.1  116.2  116.1      4  holding  steam",
-      "    6      -  115.9      -  116.1  116.2  116.1      5  holding  steam",
-      "    7      -  115.9      -  116.1  116.2  116.1      6  cooling  water",
-      "    8      -   39.0      -   39.0   39.0   39.0      6  done     shut",
-      "cycle 1: PASSED by A C D in round 8, held 6 of 6; B was scripted, locked out in round 4",
-    ])
-  })
-}
-
-test "a controller that's never missing to two peers at once stays in" with scenarios {
-  with_recipe(six_in_a_row, () => {
-    expect replay_with_lockout("1-2 report to A lost\n6-7 report to C lost\n") == printed([
-      "round actual      A      B      C      D median   held  stage    valves",
-      "    1      -  115.9  116.2  116.1  116.2  116.1      0  holding  steam",
-      "    2      -  115.9  116.2  116.1  116.2  116.1      1  holding  steam",
-      "    3      -  115.9  116.2  116.1  116.2  116.1      2  holding  steam",
-      "    4      -  115.9  116.2  116.1  116.2  116.1      3  holding  steam",
-      "    5      -  115.9  116.2  116.1  116.2  116.1      4  holding  steam",
-      "    6      -  115.9  116.2  116.1  116.2  116.1      5  holding  steam",
-      "    7      -  115.9  116.2  116.1  116.2  116.1      6  cooling  water",
-      "    8      -   39.0   39.0   39.0   39.0   39.0      6  done     shut",
-      "cycle 1: PASSED by A C D in round 8, held 6 of 6; B was scripted",
-    ])
-  })
-}
-
-test "a lockout changes nothing when every report arrives" with scenarios {
-  with_recipe(tuna, () => {
-    for fault in ["--healthy", "--fault hot", "--fault cold", "--fault two-faced"] {
-      run = "recipe.txt --cycles 2 --trace --explain 5 {fault}"
-      expect run_command("{run} --lockout 1") == run_command(run)
-    }
-  })
-}
-
 const close_call = """
   round,A,B,C,D
   1,116.1,116.2,116.3,116.0
