@@ -248,4 +248,4 @@ temperature, is checked at run time, and a failed check stops the program.
   noise for every fault and script.
 - That a log of 100,000 rounds, with a script line for each, takes seconds at most.
 - That a good batch passes under each fault, with or without a lockout.
-- The commands, the recipe, the log and the script on this page, which src/main.tests reads from it.
+- The commands, the recipe, the log and the script on this page, which src/command/readme.tests reads from it.

@@ -1,7 +1,8 @@
-// These tests run the real main on a simulated machine.
-import server/scenarios { CommandResult, run_command, start_command, write_file }
+// Helpers for the tests in command/, which run the real main on a simulated machine. That folder
+// has a file for each subject.
+import server/scenarios { CommandResult }
 import ./recipe { Recipe }
-import ./samples { mild, no_slack, quick, recipe_text, tuna }
+import ./samples { recipe_text }
 
 // Runs a scene on a machine that has the tool, and these files.
 pub fn with_files(files: [(Str, [u8])], scene: fn()) {
@@ -17,193 +18,4 @@ pub fn printed(lines: [Str]) -> CommandResult { CommandResult { stdout: lines.jo
 
 pub fn refused(message: Str) -> CommandResult {
   CommandResult { exit_code: 2, stderr: "cook: {message}\n" }
-}
-
-test "a byte that isn't UTF-8 is allowed only in a log's comments" with scenarios {
-  with_recipe(quick, () => {
-    write_file("log.csv", concat(["round,A,B,C,D\n1,20,20,20,20 # ", [0xb0], "C\n"]))
-    expect run_command("recipe.txt --log log.csv --healthy")
-      == printed(["cycle 1: FLAGGED (log ended) by A B C D in round 1, held 0 of 2; no fault"])
-    write_file("log.csv", concat(["round,A,B,C,D\n1,20,20,20,20", [0xb0], "\n"]))
-    expect run_command("recipe.txt --log log.csv").stderr.starts_with("cook: log line 2: D's")
-  })
-}
-
-test "a byte that isn't UTF-8 is allowed only in a recipe's comments" with scenarios {
-  with_files([], () => {
-    write_file("saved", concat(["# 116", [0xb0], "C\r\n", recipe_text(tuna)]))
-    expect run_command("saved --healthy --noise 0")
-      == printed(["cycle 1: PASSED by A B C D in round 94, held 55 of 55; no fault"])
-    spoiled = recipe_text(tuna).bytes.replace("40.0", concat(["40.0", [0xb0]]))
-    write_file("saved", concat(["# tuna\n", spoiled]))
-    expect run_command("saved") == refused(
-      "recipe line 4: a temperature is a number with at most one decimal place, such as 116.5"
-    )
-  })
-}
-
-const close_call = """
-  round,A,B,C,D
-  1,116.1,116.2,116.3,116.0
-  2,116.1,115.8,115.9,116.2
-  3,117.0,116.9,117.2,117.1
-  4,39.0,39.1,39.2,39.3
-  """
-
-const scripted_replay = "recipe.txt --log log.csv --script lies.txt --faulty B --trace"
-
-test "a script's lines may end in bare carriage returns" with scenarios {
-  with_recipe(no_slack, () => {
-    write_file("log.csv", close_call + "\n")
-    write_file("lies.txt", "# lies\r1-4 report to all adds 0.4\r")
-    expect run_command(scripted_replay) == printed([
-      "round actual      A      B      C      D median   held  stage    valves",
-      "    1      -  116.1  116.6  116.3  116.0  116.1      0  holding  steam",
-      "    2      -  116.1  116.2  115.9  116.2  116.1      1  holding  steam",
-      "    3      -  117.0  117.3  117.2  117.1  117.1      2  cooling  water",
-      "    4      -   39.0   39.5   39.2   39.3   39.2      2  done     shut",
-      "cycle 1: PASSED by A C D in round 4, held 2 of 2; B was scripted",
-    ])
-  })
-}
-
-test "a file may mix its line ends, and each counts once" with scenarios {
-  with_files([], () => {
-    write_file("recipe.txt", "# batch 12\n{recipe_text(no_slack)}\n".replace("\n", "\r"))
-    write_file("log.csv", "# batch 12\n{close_call}\n".replace("\n", "\r"))
-    write_file(
-      "lies.txt",
-      "# lies\r1 report to A lost\r\n\r2 report to C lost\n3 report to B lost\r",
-    )
-    expect run_command(scripted_replay)
-      == refused("script line 5: the peer can't be the faulty controller")
-  })
-}
-
-table LineEnd | text: Str {
-  lf          | "\n"
-  cr          | "\r"
-  crlf        | "\r\n"
-}
-
-// Spells a file with a comment line before each of its lines, and takes each end from `ends` in
-// turn.
-fn with_line_ends(file: Str, ends: [LineEnd; 10]) -> Text {
-  var text = ""
-  for at, line in file.lines() {
-    text.add("# next{ends[2 * at].text}{line}{ends[2 * at + 1].text}")
-  }
-
-  text
-}
-
-// The batch passes only if both of these lies are told.
-const needed_lies = "2 report to A adds 0.4\n2 report to C adds 0.4"
-
-const plain_files: [(Str, Text); 3] = [
-  ("recipe.txt", recipe_text(no_slack)),
-  ("log.csv", close_call),
-  ("lies.txt", needed_lies),
-]
-
-// Replays those files, whose last lines have no ends.
-fn plain_replay() -> CommandResult {
-  for (name, text) in plain_files { write_file(name, text) }
-  result = run_command(scripted_replay)
-  expect result.stdout.contains("PASSED")
-  result
-}
-
-test "no file's line ends change a run" (ends: [LineEnd; 10]) with scenarios {
-  (name, text) = each(plain_files)
-  with_files([], () => {
-    expected = plain_replay()
-    write_file(name, with_line_ends(text, ends))
-    expect run_command(scripted_replay) == expected
-  })
-}
-
-// Spells a file with this comment above its first line, and after each of its lines.
-fn with_comments(file: Str, comment: [u8]) -> List<u8> {
-  var bytes = concat(["#", comment, "\n"])
-  for line in file.lines() { bytes.append(concat([line, "#", comment, "\n"])) }
-  bytes
-}
-
-test "no bytes in a file's comments change a run" (drawn: List<u8>) with scenarios {
-  (name, text) = each(plain_files)
-
-  // All but the first of these start a character that the end of the line cuts short.
-  last: u8 = each(0xb0, 0xc2, 0xe2, 0xf0)
-  comment = drawn.filter(byte => byte != '\n' and byte != '\r') + [last]
-  with_files([], () => {
-    expected = plain_replay()
-    write_file(name, with_comments(text, comment))
-    expect run_command(scripted_replay) == expected
-  })
-}
-
-type HighByte = u8 where it >= 0x80
-
-test "outside a comment, a byte that isn't UTF-8 is refused with its line" (
-  position: u16,
-  byte: HighByte,
-) with scenarios {
-  (kind, (name, text)) =
-    each(("recipe", plain_files[0]), ("log", plain_files[1]), ("script", plain_files[2]))
-  at = Int(position) % (text.size + 1)
-  with_files([], () => {
-    _ = plain_replay()
-    write_file(name, concat([text[..at], [byte], text[at..]]))
-    result = run_command(scripted_replay)
-    expect result.exit_code == 2 and result.stdout.is_empty()
-    expect result.stderr.starts_with("cook: {kind} line {text[..at].count("\n") + 1}: ")
-  })
-}
-
-const readme: [u8] = embed "../README.md"
-const example_recipe: [u8] = embed "../recipes/tuna.txt"
-const example_log: [u8] = embed "../examples/batch.csv"
-const example_script: [u8] = embed "../examples/lies.txt"
-
-// The README's indented paragraphs, without their indentation.
-fn readme_samples() -> List<Text> {
-  text = readme.utf8() else panic("the README is UTF-8")
-  var samples = List<Text>()
-  for paragraph in text.split_text("\n\n") {
-    if paragraph.starts_with("    ") {
-      samples.push(paragraph.lines().map(line => line.trim_prefix("    ")).join("\n") + "\n")
-    }
-  }
-
-  samples
-}
-
-test "the README's commands print what it shows" with scenarios {
-  with_files([("recipes/tuna.txt", example_recipe)], () => {
-    write_file("examples/batch.csv", example_log)
-    write_file("examples/lies.txt", example_script)
-    sessions = readme_samples()
-      .filter_map(sample => sample.strip_prefix("$ tmp/cook ").map(rest => Text(rest)))
-
-    // An example that's written in some other way mustn't be skipped.
-    expect sessions.size >= 6 and sessions.size == readme.utf8_lossy().count("$ ")
-    for session in sessions {
-      (arguments, output) = session.cut('\n')
-      expect run_command(arguments) == CommandResult { stdout: output else "" }
-    }
-  })
-}
-
-test "the README's recipe is the example recipe" {
-  [shown] = readme_samples().filter(sample => sample.starts_with("heat")) else {
-    panic("the README shows one recipe")
-  }
-
-  expect recipe.parse(shown) == recipe.parse(example_recipe.utf8_lossy())
-}
-
-test "the README's log and script are the example files" {
-  expect readme_samples().has(example_log.utf8_lossy())
-  expect readme_samples().has(example_script.utf8_lossy())
 }
