@@ -46,7 +46,7 @@ test "the heading and a first round have to be there" {
 
 test "the rounds count up from 1, with none skipped or repeated" {
   expect rejection("{heading}{each(0, 2)},20,20,20,20") == (2, :expected_round(1))
-  second = each("1", "3", "", "2.0", "two")
+  second = each("1", "3", "", "2.0", "+2", "two")
   expect rejection("{heading}1,20,20,20,20\n\n{second},20,20,20,20") == (4, :expected_round(2))
 }
 

@@ -18,6 +18,11 @@ test "comments, spacing and Windows files are accepted" {
   expect parse(text.replace("\n", "\r\n")) == tuna
 }
 
+test "a number may have a plus sign, and degrees may be beyond a log's range" {
+  expect parse("heat to +10000 within +30 rounds\n{hold}{cool}")
+    == Recipe { ..tuna, heat_to: 10000.0 }
+}
+
 test "any recipe reads back" (recipe: Recipe) { expect parse(recipe_text(recipe)) == recipe }
 
 test "the three steps have to be there, in order" {

@@ -63,6 +63,10 @@ test "the rounds start at 1, and a range can't fall" {
   expect rejection("{rounds} report to A lost") == (1, :bad_rounds)
 }
 
+test "neither end of a range may have a plus sign" {
+  expect rejection("{each("+2", "+2-3", "2-+3")} report to A lost") == (1, :bad_rounds)
+}
+
 test "a damaged script is read or refused, with no panic" (position: u16, new_byte: u8?) {
   var text = copy example.bytes
   index = Int(position) % text.size

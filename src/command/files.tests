@@ -1,4 +1,5 @@
-// What a recipe, a log and a script have in common: their line ends, comments and encoding.
+// What a recipe, a log and a script have in common: their line ends, comments and encoding, and the
+// order in which they're checked.
 import server/scenarios { CommandResult, run_command, write_file }
 import ../main { printed, refused, with_files, with_recipe }
 import ../samples { no_slack, quick, recipe_text, tuna }
@@ -142,5 +143,24 @@ test "outside a comment, a byte that isn't UTF-8 is refused with its line" (
     result = run_command(scripted_replay)
     expect result.exit_code == 2 and result.stdout.is_empty()
     expect result.stderr.starts_with("cook: {kind} line {text[..at].count("\n") + 1}: ")
+  })
+}
+
+test "the recipe is checked before the log" with scenarios {
+  with_files([], () => {
+    write_file("recipe.txt", recipe_text(quick).replace("hold", "Hold"))
+    write_file("log.csv", "nonsense\n")
+    expect run_command("recipe.txt --log log.csv")
+      == refused("recipe line 2: expected `hold for N rounds within N rounds`")
+  })
+}
+
+test "the log is checked before the script" with scenarios {
+  with_recipe(quick, () => {
+    write_file("log.csv", "round,A,B,C,D\n1,116.0,116.0,1.16e2,116.0\n")
+    write_file("lies.txt", "nonsense\n")
+    degrees = "degrees run from -999.9 to 9999.9, with at most one decimal place"
+    expect run_command("recipe.txt --log log.csv --faulty B --script lies.txt")
+      == refused("log line 2: C's reading is wrong: {degrees}")
   })
 }

@@ -44,6 +44,31 @@ test "a controller that comes back cold stays locked out, and costs no hold time
   })
 }
 
+test "a spreadsheet's #N/A in the last column counts as no report" with scenarios {
+  with_recipe(quick, () => {
+    write_file(
+      "log.csv",
+      """
+        Round,a,b,c,d
+        1,116.1,116.2,116.3,116.0
+        2,117.0,117.1,117.2,#N/A
+        3,60.0,60.1,60.2,#N/A
+        4,115.9,116.0,116.1,20.0
+        5,39.9,40.0,40.1,20.0
+        """,
+    )
+    expect run_command("recipe.txt --log log.csv --faulty D --lockout 2 --trace") == printed([
+      "round actual      A      B      C      D median   held  stage    valves",
+      "    1      -  116.1  116.2  116.3  116.0  116.1      0  holding  steam",
+      "    2      -  117.0  117.1  117.2      -  117.1      1  holding  steam",
+      "    3      -   60.0   60.1   60.2      -   60.1      1  holding  steam",
+      "    4      -  115.9  116.0  116.1      -  116.0      2  cooling  water",
+      "    5      -   39.9   40.0   40.1      -   40.0      2  done     shut",
+      "cycle 1: PASSED by A B C in round 5, held 2 of 2; D was as logged, locked out in round 3",
+    ])
+  })
+}
+
 test "a late report counts as none" with scenarios {
   with_recipe(Recipe { ..mild, cool_limit: 9 }, () => {
     expect run_command("recipe.txt --noise 0 --faulty A --fault late --lockout 3") == printed([
@@ -288,6 +313,21 @@ test "a lockout in the last round is reported, and both files may have zeros aft
         "    2      -  117.0  117.1  117.2      -  117.1      1  holding  steam",
         "    3      -  117.0  117.1  117.2      -  117.1      2  done     shut",
         "cycle 1: FLAGGED (log ended) by A B C in round 3, held 2 of 2; D was scripted, locked out in round 3",
+      ])
+  })
+}
+
+test "a seed repeats its faults, noise and lockouts" with scenarios {
+  with_recipe(tuna, () => {
+    expect run_command("recipe.txt --seed 7 --cycles 6 --noise 3 --lockout 3 --outage 30-34")
+      == printed([
+        "cycle 1: PASSED by A B D in round 93, held 55 of 55; C was lying cold",
+        "cycle 2: PASSED by A B D in round 98, held 55 of 55; C was losing messages, locked out in round 21",
+        "cycle 3: PASSED by A B C in round 94, held 55 of 55; D was lying cold",
+        "cycle 4: PASSED by A B C in round 96, held 55 of 55; D was a round late, locked out in round 3",
+        "cycle 5: PASSED by A B D in round 98, held 55 of 55; C was lying hot",
+        "cycle 6: PASSED by A C D in round 98, held 55 of 55; B was two-faced",
+        "6 passed, 0 flagged",
       ])
   })
 }

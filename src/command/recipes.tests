@@ -1,7 +1,37 @@
-// The recipes that are refused.
+// The ways to spell a recipe, and the recipes that are refused.
 import server/scenarios { run_command, write_file }
-import ../main { refused, with_files }
+import ../main { printed, refused, with_files }
 import ../samples { recipe_text, tuna }
+
+test "a recipe may have an exponent, whole degrees and `1 round`" with scenarios {
+  with_files([], () => {
+    write_file(
+      "recipe.txt",
+      """
+        heat to 1.16e2 within 2 rounds
+        hold for 1 round within 1 round
+        cool to 40 within 1 round
+        """,
+    )
+    write_file(
+      "log.csv",
+      """
+        round,A,B,C,D
+        1,115.9,116.0,116.1,116.2
+        2,116.0,116.0,116.0,116.0
+        3,40.1,39.9,40.2,40.3
+        """,
+    )
+    write_file("lies.txt", "")
+    expect run_command("recipe.txt --log log.csv --script lies.txt --faulty A --trace") == printed([
+      "round actual      A      B      C      D median   held  stage    valves",
+      "    1      -  115.9  116.0  116.1  116.2  116.0      0  holding  steam",
+      "    2      -  116.0  116.0  116.0  116.0  116.0      1  cooling  water",
+      "    3      -   40.1   39.9   40.2   40.3   40.1      1  done     shut",
+      "cycle 1: FLAGGED (cooled too slowly) by B C D in round 3, held 1 of 1; A was scripted",
+    ])
+  })
+}
 
 test "a bad recipe is refused" with scenarios {
   with_files([], () => {

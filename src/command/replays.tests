@@ -92,6 +92,48 @@ test "a fault acts on the logged readings, and each cycle starts the log afresh"
   })
 }
 
+test "nothing from a late controller counts in the round after its empty reading" with scenarios {
+  with_recipe(quick, () => {
+    write_file(
+      "log.csv",
+      """
+        round,A,B,C,D
+        1,116.1,116.2,116.3,116.0
+        2,117.0,117.1,,117.2
+        3,115.8,115.9,130.0,116.1
+        """,
+    )
+    expect run_command("recipe.txt --log log.csv --faulty C --fault late --explain 3") == printed([
+      "",
+      "A in round 3:",
+      "                A      B      C      D",
+      "  heard     115.8  115.9      -  116.1",
+      "  B relays      .      .      -  116.1",
+      "  C relays      .      -      .      -",
+      "  D relays      .  115.9      -      .",
+      "  list      115.8  115.9      -  116.1",
+      "",
+      "B in round 3:",
+      "                A      B      C      D",
+      "  heard     115.8  115.9      -  116.1",
+      "  A relays      .      .      -  116.1",
+      "  C relays      -      .      .      -",
+      "  D relays  115.8      .      -      .",
+      "  list      115.8  115.9      -  116.1",
+      "",
+      "D in round 3:",
+      "                A      B      C      D",
+      "  heard     115.8  115.9      -  116.1",
+      "  A relays      .  115.9      -      .",
+      "  B relays  115.8      .      -      .",
+      "  C relays      -      -      .      .",
+      "  list      115.8  115.9      -  116.1",
+      "",
+      "cycle 1: FLAGGED (log ended) by A B D in round 3, held 1 of 2; C was a round late",
+    ])
+  })
+}
+
 test "a log is checked whole, and each mistake has its own message" with scenarios {
   with_recipe(quick, () => {
     log = "round,A,B,C,D\n1,116,116,116,116\n2,117,,117,117\n3,117,117,117,117\n4,30,30,30,30\n\n"

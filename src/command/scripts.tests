@@ -136,3 +136,12 @@ test "a script is checked whole, and each mistake has its own message" with scen
       == refused("\"missing\": no such file or folder")
   })
 }
+
+test "a script's rounds can't have a plus sign" with scenarios {
+  with_recipe(quick, () => {
+    write_file("lies.txt", "2 report to A lost\n+2-3 report to C lost\n")
+    expect run_command("recipe.txt --faulty B --script lies.txt") == refused(
+      "script line 2: the rounds are one such as 30 or a rising range such as 30-37, from 1 to 2^63 - 1"
+    )
+  })
+}

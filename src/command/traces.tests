@@ -4,16 +4,17 @@ import ../main { printed, with_recipe }
 import ../recipe { Recipe }
 import ../samples { tuna }
 
-test "a trace shows each round" with scenarios {
-  lukewarm = Recipe {
-    heat_to: 40.0,
-    heat_limit: 5,
-    hold_for: 2,
-    hold_limit: 3,
-    cool_to: 39.0,
-    cool_limit: 5,
-  }
+// A recipe that the toy cooker passes in a few rounds.
+const lukewarm = Recipe {
+  heat_to: 40.0,
+  heat_limit: 5,
+  hold_for: 2,
+  hold_limit: 3,
+  cool_to: 39.0,
+  cool_limit: 5,
+}
 
+test "a trace shows each round" with scenarios {
   with_recipe(lukewarm, () => {
     expect run_command("recipe.txt --trace --noise 0 --faulty D --fault hot --outage 3-3")
       == printed([
@@ -26,6 +27,25 @@ test "a trace shows each round" with scenarios {
         "    6   39.8   39.8   39.8   39.8   69.8   39.8      2  cooling  water",
         "    7   38.0   38.0   38.0   38.0   68.0   38.0      2  done     shut",
         "cycle 1: PASSED by A B C in round 7, held 2 of 2; D was lying hot",
+      ])
+  })
+}
+
+test "outages may come in any order, and their rounds may have a plus sign" with scenarios {
+  with_recipe(Recipe { ..lukewarm, heat_limit: 6, cool_limit: 6 }, () => {
+    expect run_command("recipe.txt --healthy --noise 0 --outage 7-7 --outage +2-3 --trace")
+      == printed([
+        "round actual      A      B      C      D median   held  stage    valves",
+        "    1   20.0   20.0   20.0   20.0   20.0   20.0      0  heating  steam",
+        "    2   31.5   31.5   31.5   31.5   31.5   31.5      0  heating  steam (outage)",
+        "    3   31.4   31.4   31.4   31.4   31.4   31.4      0  heating  steam (outage)",
+        "    4   31.4   31.4   31.4   31.4   31.4   31.4      0  heating  steam",
+        "    5   41.7   41.7   41.7   41.7   41.7   41.7      0  holding  shut",
+        "    6   41.6   41.6   41.6   41.6   41.6   41.6      1  holding  shut",
+        "    7   41.5   41.5   41.5   41.5   41.5   41.5      2  cooling  water (outage)",
+        "    8   39.7   39.7   39.7   39.7   39.7   39.7      2  cooling  water",
+        "    9   37.9   37.9   37.9   37.9   37.9   37.9      2  done     shut",
+        "cycle 1: PASSED by A B C D in round 9, held 2 of 2; no fault",
       ])
   })
 }
