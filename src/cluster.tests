@@ -1,13 +1,9 @@
-import ./samples { tuna }
+import ./samples { replaced_relay, replaced_report, tuna }
 
 const sensed: Readings = [115.9, 116.0, 116.1, 116.2]
 
 fn honest(cluster: Cluster) -> List<Controller> {
   cluster.controllers.filter(controller => cluster.faulty != controller.id)
-}
-
-fn report_fate(reading: Temperature?) -> Fate<Report> {
-  if reading is some(told) { :replaced(Report { round: 1, reading: told }) } else { :lost }
 }
 
 test "with no fault, all four lists are the readings" {
@@ -23,9 +19,9 @@ test "every way of telling each peer hot, cold or nothing leaves the lists ident
     told = per_controller(peer => lies[choice / 3.pow(peer) % 3])
     relayed = per_controller(peer => lies[choice / 3.pow(4 + peer) % 3])
     attack = Attack {
-      reports: Interference { outgoing: per_controller(peer => report_fate(told[peer])) },
+      reports: Interference { outgoing: per_controller(peer => replaced_report(1, told[peer])) },
       relays: Interference {
-        outgoing: per_controller(peer => :replaced(Relay { round: 1, heard: [relayed[peer]; 4] })),
+        outgoing: per_controller(peer => replaced_relay(1, [relayed[peer]; 4])),
       },
     }
 
@@ -50,8 +46,10 @@ test "the faulty controller's entry needs two honest controllers to have heard t
   for (told, entry) in cases {
     // It also vouches for itself in its relays, which mustn't count.
     attack = Attack {
-      reports: Interference { outgoing: per_controller(peer => report_fate(told[peer % 3])) },
-      relays: Interference { outgoing: [:replaced(Relay { round: 1, heard: [130.0; 4] }); 4] },
+      reports: Interference {
+        outgoing: per_controller(peer => replaced_report(1, told[peer % 3])),
+      },
+      relays: Interference { outgoing: [replaced_relay(1, [130.0; 4]); 4] },
     }
 
     var cluster = Cluster(tuna, 3)
@@ -141,7 +139,7 @@ test "every way of going quiet for three rounds has the same lockout in every ho
 }
 
 test "a liar can't get anyone locked out by relaying that it heard nothing" {
-  relay: Fate<Relay> = each(:lost, :replaced(Relay { round: 1, heard: no_readings }))
+  relay: Fate<Relay> = each(:lost, replaced_relay(1, no_readings))
   attack = Attack { relays: Interference { outgoing: [relay; 4] } }
   var cluster = Cluster(tuna, each(0..4), 1)
   for _ in 0..3 {

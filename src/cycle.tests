@@ -1,6 +1,6 @@
 import ./logbook
 import ./readings { letters, per_controller }
-import ./samples { quick, tuna }
+import ./samples { Tenths, quick, tuna }
 
 const healthy = Setup { recipe: tuna, culprit: none, source: :cooker(Conditions { noise: 0.0 }) }
 
@@ -9,7 +9,6 @@ fn toy(noise: Noise, outages: List<Outage> = []) -> Source {
 }
 
 type Early = Int where 1 <= it <= 8
-type Tenths = Int where -9999 <= it <= 99999
 type DrawnLie = says(Tenths) | adds(Tenths) | lost
 
 // A line that's valid for any liar. A source that's the liar means its report, and a peer that's

@@ -1,10 +1,6 @@
 import ./cluster { Attack, Cluster }
-import ./controller { Relay, Report }
-import ./network { Fate, Interference }
-import ./samples { tuna }
-
-fn told(reading: Temperature) -> Fate<Report> { :replaced(Report { round: 1, reading }) }
-fn relayed(heard: Readings) -> Fate<Relay> { :replaced(Relay { round: 1, heard }) }
+import ./network { Interference }
+import ./samples { replaced_relay, replaced_report, tuna }
 
 // A round in which one column can't be mistaken for another. A is faulty and hears nothing, so it
 // flags the batch by itself. It tells B one reading, and C and D another, which outvotes B's.
@@ -12,11 +8,21 @@ fn disputed_round() -> Round {
   sensed: Readings = [116.0, 116.1, 116.2, 116.3]
   attack = Attack {
     reports: Interference {
-      outgoing: [:lost, told(20.0), told(130.0), told(130.0)],
+      outgoing: [
+        :lost,
+        replaced_report(1, 20.0),
+        replaced_report(1, 130.0),
+        replaced_report(1, 130.0),
+      ],
       is_incoming_lost: [true; 4],
     },
     relays: Interference {
-      outgoing: [:lost, relayed([1.0, 2.0, 3.0, 4.0]), :lost, relayed([5.0, 6.0, 7.0, 8.0])],
+      outgoing: [
+        :lost,
+        replaced_relay(1, [1.0, 2.0, 3.0, 4.0]),
+        :lost,
+        replaced_relay(1, [5.0, 6.0, 7.0, 8.0]),
+      ],
       is_incoming_lost: [true; 4],
     },
   }

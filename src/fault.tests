@@ -1,5 +1,5 @@
 import ./cluster { Cluster }
-import ./samples { tuna }
+import ./samples { replaced_relay, replaced_report, tuna }
 
 const sensed: Readings = [100.0, 100.1, 100.2, 100.3]
 
@@ -38,8 +38,7 @@ test "a two-faced controller sometimes wins a majority, and sometimes splits its
 test "a late controller's report is that of the round before" {
   var rng = random.new(1)
   now = Situation { round: 8, sensed, sensed_before: [90.0; 4] }
-  expect Fault.late.attack(3, now, edit rng).reports.outgoing[0]
-    == :replaced(Report { round: 7, reading: 90.0 })
+  expect Fault.late.attack(3, now, edit rng).reports.outgoing[0] == replaced_report(7, 90.0)
 }
 
 const round_8 = Situation { round: 8, sensed, sensed_before: [90.0, 90.1, 90.2, 90.3] }
@@ -59,23 +58,31 @@ fn telling_all(report: Fate<Report>, relay: Fate<Relay>, vote: Fate<Valves>) -> 
   }
 }
 
-fn report(round: Int, reading: Temperature) -> Fate<Report> { :replaced(Report { round, reading }) }
-fn relay(round: Int, heard: Readings) -> Fate<Relay> { :replaced(Relay { round, heard }) }
-
 // A third of 900 is 300, with a standard deviation of 14. A quarter or a half would be far outside.
 fn is_about_a_third(happened: [Bool]) -> Bool { 255 <= happened.count(did => did) <= 345 }
 
 test "a silent, late, hot or cold controller always does just the same" {
   for (fault, expected) in [
     (Fault.silent, telling_all(:lost, :lost, :lost)),
-    (Fault.late, telling_all(report(7, 90.3), relay(7, [90.0, 90.1, 90.2, 90.3]), :lost)),
+    (
+      Fault.late,
+      telling_all(replaced_report(7, 90.3), replaced_relay(7, [90.0, 90.1, 90.2, 90.3]), :lost),
+    ),
     (
       Fault.hot,
-      telling_all(report(8, 130.3), relay(8, [130.0, 130.1, 130.2, 130.3]), :replaced(:water)),
+      telling_all(
+        replaced_report(8, 130.3),
+        replaced_relay(8, [130.0, 130.1, 130.2, 130.3]),
+        :replaced(:water),
+      ),
     ),
     (
       Fault.cold,
-      telling_all(report(8, 70.3), relay(8, [70.0, 70.1, 70.2, 70.3]), :replaced(:steam)),
+      telling_all(
+        replaced_report(8, 70.3),
+        replaced_relay(8, [70.0, 70.1, 70.2, 70.3]),
+        :replaced(:steam),
+      ),
     ),
   ] {
     expect attacks(fault).all(attack => attack == expected)
@@ -110,9 +117,9 @@ test "a lossy controller never lies" {
 
 test "a two-faced controller tells each peer a hot, cold or true story" {
   stories = [
-    (report(8, 130.3), relay(8, [130.0, 130.1, 130.2, 130.3])),
-    (report(8, 70.3), relay(8, [70.0, 70.1, 70.2, 70.3])),
-    (report(8, 100.3), relay(8, [100.0, 100.1, 100.2, 100.3])),
+    (replaced_report(8, 130.3), replaced_relay(8, [130.0, 130.1, 130.2, 130.3])),
+    (replaced_report(8, 70.3), replaced_relay(8, [70.0, 70.1, 70.2, 70.3])),
+    (replaced_report(8, 100.3), replaced_relay(8, [100.0, 100.1, 100.2, 100.3])),
   ]
   var choices = Set<List<Int?>>()
   for attack in attacks(:two_faced) {
@@ -164,11 +171,11 @@ test "with no reading, no fault sends a report" (fault: Fault, seed: Int) {
 test "with no reading, a liar still relays" {
   var rng = random.new(1)
   expect Fault.hot.attack(3, Situation { ..round_8, sensed: gap }, edit rng)
-    == telling_all(:lost, relay(8, [130.0, 130.1, 130.2, none]), :replaced(:water))
+    == telling_all(:lost, replaced_relay(8, [130.0, 130.1, 130.2, none]), :replaced(:water))
 }
 
 test "a late controller has no report to deliver in the round after an empty reading" {
   var rng = random.new(1)
   expect Fault.late.attack(3, Situation { ..round_8, sensed_before: gap }, edit rng)
-    == telling_all(:lost, relay(7, gap), :lost)
+    == telling_all(:lost, replaced_relay(7, gap), :lost)
 }

@@ -1,4 +1,5 @@
 import ./readings { Temperature, per_controller }
+import ./samples { Tenths, damaged }
 
 const heading = "round,A,B,C,D\n"
 const example = "{heading}1,20.1,19.8,20,20.3\n2,31.4,,31.6,31.5\n"
@@ -23,8 +24,6 @@ test "comments, spacing, either case and a spreadsheet's files are accepted" {
     """
   expect parse(text.replace("\n", "\r\n"), 1).rounds == parse(example, 1).rounds
 }
-
-type Tenths = Int where -9999 <= it <= 99999
 
 test "any log reads back" (first: [Tenths; 4], rest: List<[Tenths; 4]>) {
   var text = Text(heading), rounds = List<Readings>()
@@ -70,8 +69,5 @@ test "a spreadsheet's #N/A starts a comment" {
 }
 
 test "a damaged log is read or refused, with no panic" (position: u16, new_byte: u8?) {
-  var text = copy example.bytes
-  index = Int(position) % text.size
-  if new_byte is some(byte) { text[index] = byte } else { text.truncate(index) }
-  _ = rejection(text.utf8_lossy(), 1)
+  _ = rejection(damaged(example, position, new_byte), 1)
 }

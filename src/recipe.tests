@@ -1,4 +1,4 @@
-import ./samples { recipe_text, tuna }
+import ./samples { damaged, recipe_text, tuna }
 
 const example: [u8] = embed "../recipes/tuna.txt"
 
@@ -48,8 +48,5 @@ test "steps that contradict each other are refused" {
 }
 
 test "a damaged recipe is read or refused, with no panic" (position: u16, new_byte: u8?) {
-  var text = copy example
-  index = Int(position) % text.size
-  if new_byte is some(byte) { text[index] = byte } else { text.truncate(index) }
-  _ = rejection(text.utf8_lossy())
+  _ = rejection(damaged(example, position, new_byte))
 }

@@ -1,4 +1,7 @@
-// Values that several modules' tests share.
+// The recipes and helpers that several modules' tests share.
+import ./controller { Relay, Report }
+import ./network { Fate }
+import ./readings { Readings, Temperature }
 import ./recipe { Recipe }
 
 pub const tuna = Recipe {
@@ -26,4 +29,25 @@ pub fn recipe_text(recipe: Recipe) -> Text {
     hold for {recipe.hold_for} rounds within {recipe.hold_limit} rounds
     cool to {recipe.cool_to} within {recipe.cool_limit} rounds
     """
+}
+
+// The degrees that a log or a script may have, in tenths.
+pub type Tenths = Int where -9999 <= it <= 99999
+
+// What the faulty controller sends in place of its report. With no reading, it sends nothing.
+pub fn replaced_report(round: Int, reading: Temperature?) -> Fate<Report> {
+  :replaced(Report { round, reading: reading else return :lost })
+}
+
+// What it sends in place of its relay.
+pub fn replaced_relay(round: Int, heard: Readings) -> Fate<Relay> {
+  :replaced(Relay { round, heard })
+}
+
+// The file with one byte replaced, or cut off at that byte if there's no new one.
+pub fn damaged(file: [u8], position: u16, new_byte: u8?) -> Text {
+  var bytes = copy file
+  index = Int(position) % bytes.size
+  if new_byte is some(byte) { bytes[index] = byte } else { bytes.truncate(index) }
+  bytes.utf8_lossy()
 }

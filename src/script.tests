@@ -1,3 +1,5 @@
+import ./samples { damaged }
+
 const example = """
   20-74 report to all adds -0.4
   30 report to A says 146.0
@@ -68,8 +70,5 @@ test "neither end of a range may have a plus sign" {
 }
 
 test "a damaged script is read or refused, with no panic" (position: u16, new_byte: u8?) {
-  var text = copy example.bytes
-  index = Int(position) % text.size
-  if new_byte is some(byte) { text[index] = byte } else { text.truncate(index) }
-  _ = rejection(text.utf8_lossy())
+  _ = rejection(damaged(example, position, new_byte))
 }
