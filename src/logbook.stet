@@ -1,6 +1,6 @@
 // A real batch's readings, and the CSV that they're logged in.
 import ./readings { Id, Readings, has_honest_readings, letters, no_readings }
-import ./syntax { Line, degrees_rule, filled_lines, read_degrees }
+import ./syntax { InvalidLine, Line, degrees_rule, filled_lines, number_after, read_degrees }
 
 pub type Logbook {
   // The only controller whose readings may be empty.
@@ -10,14 +10,14 @@ pub type Logbook {
   claim @rounds.size >= 1
   claim every sensed in @rounds { has_honest_readings(sensed, @faulty) }
 
-pub type Problem =
+type Problem =
   | expected_heading
   | expected_round(Int)
   | wrong_field_count
   | bad_reading(Id)
   | empty_reading(Id)
 
-pub fn Problem.message(self) -> Text {
+fn Problem.message(self) -> Text {
   match self {
     :expected_heading => "expected the heading `round,A,B,C,D`"
     :expected_round(round) => "expected round {round}"
@@ -27,23 +27,18 @@ pub fn Problem.message(self) -> Text {
   }
 }
 
-pub data InvalidLog { line_number: Int, problem: Problem }
-
 pub fn parse(text: Str, faulty: Id?) -> Logbook {
   claim if succeeds { result.faulty == faulty }
 
   lines = filled_lines(text)
-  heading = lines.first() else fail InvalidLog { line_number: 1, problem: :expected_heading }
+  heading = lines.first() else fail invalid(number_after(lines), :expected_heading)
   if fields(heading).join(",").lower_ascii() != "round,a,b,c,d" {
-    fail invalid(heading, :expected_heading)
+    fail invalid(heading.number, :expected_heading)
   }
 
   var rounds = List<Readings>()
   for line in lines[1..] { rounds.push(parse_round(line, rounds.size + 1, faulty)) }
-  if rounds.is_empty() {
-    fail InvalidLog { line_number: heading.number + 1, problem: :expected_round(1) }
-  }
-
+  if rounds.is_empty() { fail invalid(number_after(lines), :expected_round(1)) }
   Logbook { faulty, rounds }
 }
 
@@ -51,15 +46,15 @@ fn parse_round(line: Line, round: Int, faulty: Id?) -> Readings {
   claim if succeeds { has_honest_readings(result, faulty) }
 
   row = fields(line)
-  if row.size != 5 { fail invalid(line, :wrong_field_count) }
-  if row[0].parse_digits(10) != round { fail invalid(line, :expected_round(round)) }
+  if row.size != 5 { fail invalid(line.number, :wrong_field_count) }
+  if row[0].parse_digits(10) != round { fail invalid(line.number, :expected_round(round)) }
   var sensed = no_readings
   for id in 0..4 {
     field = row[id + 1]
     if not field.is_empty() {
-      sensed[id] = read_degrees(field) else fail invalid(line, :bad_reading(id))
+      sensed[id] = read_degrees(field) else fail invalid(line.number, :bad_reading(id))
     } else if faulty != id {
-      fail invalid(line, :empty_reading(id))
+      fail invalid(line.number, :empty_reading(id))
     }
   }
 
@@ -68,6 +63,6 @@ fn parse_round(line: Line, round: Int, faulty: Id?) -> Readings {
 
 fn fields(line: Line) -> List<Str> { line.text.split(',').map(field => field.trim()) }
 
-fn invalid(line: Line, problem: Problem) -> InvalidLog {
-  InvalidLog { line_number: line.number, problem }
+fn invalid(number: Int, problem: Problem) -> InvalidLine {
+  InvalidLine { file: :log, number, message: problem.message() }
 }

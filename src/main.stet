@@ -8,10 +8,11 @@ import random
 import system
 import ./cycle
 import ./display
-import ./logbook { InvalidLog }
+import ./logbook
 import ./options { Inputs, Options }
-import ./recipe { InvalidRecipe }
-import ./script { InvalidScript }
+import ./recipe
+import ./script
+import ./syntax { InvalidLine }
 
 spec fn cycles_passed() -> Int {
   cycle.run.calls.count(call => call.result?.verdict == :passed)
@@ -109,10 +110,6 @@ fn read_inputs(options: Options) -> Inputs {
   inputs
 }
 
-fn refuse_line(file: Str, line_number: Int, message: Str) -> u8 {
-  io.report(2, "cook: {file} line {line_number}: {system.unquoted_line(message)}")
-}
-
 fn main() -> u8 {
   claim before run_cycles(options, inputs) {
     cli.read<Options> returned options and read_inputs(options) returned inputs
@@ -128,9 +125,10 @@ fn main() -> u8 {
   inputs = read_inputs(options) catch e {
     return match e {
       io.Error(reason) => io.report(2, "cook: {reason}")
-      InvalidRecipe(bad) => refuse_line("recipe", bad.line_number, bad.problem.message)
-      InvalidLog(bad) => refuse_line("log", bad.line_number, bad.problem.message())
-      InvalidScript(bad) => refuse_line("script", bad.line_number, bad.problem.message)
+      InvalidLine(line) => io.report(
+        2,
+        "cook: {line.file.name} line {line.number}: {system.unquoted_line(line.message)}",
+      )
     }
   }
 

@@ -1,6 +1,6 @@
 // A recipe, and the text that a user writes it in.
 import ./readings { Temperature }
-import ./syntax { filled_lines }
+import ./syntax { InvalidLine, Line, filled_lines, number_after }
 
 pub type Rounds = Int where it >= 1
 
@@ -14,7 +14,7 @@ pub data Recipe {
   cool_limit: Rounds,
 } where hold_for <= hold_limit, cool_to < heat_to
 
-pub table Problem  | message: Str {
+table Problem      | message: Str {
   expected_heat    | "expected `heat to DEGREES within N rounds`"
   expected_hold    | "expected `hold for N rounds within N rounds`"
   expected_cool    | "expected `cool to DEGREES within N rounds`"
@@ -25,53 +25,47 @@ pub table Problem  | message: Str {
   cooling_too_warm | "the cooling temperature has to be below the heating temperature"
 }
 
-// A step that's missing at the end is reported on the line after the last step.
-pub data InvalidRecipe { line_number: Int, problem: Problem }
-
-type Line { number: Int, words: List<Str> }
-
+// Unlike a log or a script, a recipe has to have its words in lower case.
 pub fn parse(text: Str) -> Recipe {
-  lines =
-    filled_lines(text).map(line => Line { number: line.number, words: line.text.words().list() })
+  lines = filled_lines(text)
 
   heat = step(lines, 0, :expected_heat)
   ["heat", "to", hot, "within", heat_count, "rounds" | "round"] =
-    heat.words else fail heat.invalid(:expected_heat)
-  heat_to = heat.temperature(hot)
-  heat_limit = heat.rounds(heat_count)
+    heat.text.words().list() else fail invalid(heat.number, :expected_heat)
+  heat_to = parse_degrees(heat, hot)
+  heat_limit = parse_rounds(heat, heat_count)
 
   hold = step(lines, 1, :expected_hold)
   ["hold", "for", needed, "rounds" | "round", "within", allowed, "rounds" | "round"] =
-    hold.words else fail hold.invalid(:expected_hold)
-  hold_for = hold.rounds(needed)
-  hold_limit = hold.rounds(allowed)
-  if hold_for > hold_limit { fail hold.invalid(:hold_too_long) }
+    hold.text.words().list() else fail invalid(hold.number, :expected_hold)
+  hold_for = parse_rounds(hold, needed)
+  hold_limit = parse_rounds(hold, allowed)
+  if hold_for > hold_limit { fail invalid(hold.number, :hold_too_long) }
 
   cool = step(lines, 2, :expected_cool)
   ["cool", "to", cold, "within", cool_count, "rounds" | "round"] =
-    cool.words else fail cool.invalid(:expected_cool)
-  cool_to = cool.temperature(cold)
-  cool_limit = cool.rounds(cool_count)
-  if cool_to >= heat_to { fail cool.invalid(:cooling_too_warm) }
+    cool.text.words().list() else fail invalid(cool.number, :expected_cool)
+  cool_to = parse_degrees(cool, cold)
+  cool_limit = parse_rounds(cool, cool_count)
+  if cool_to >= heat_to { fail invalid(cool.number, :cooling_too_warm) }
 
-  if lines.get(3) is some(extra) { fail extra.invalid(:expected_end) }
+  if lines.get(3) is some(extra) { fail invalid(extra.number, :expected_end) }
   Recipe { heat_to, heat_limit, hold_for, hold_limit, cool_to, cool_limit }
 }
 
 fn step(lines: [Line], position: Int, if_missing: Problem) -> Line {
-  lines.get(position)
-    else fail InvalidRecipe { line_number: (lines.last()?.number else 0) + 1, problem: if_missing }
+  lines.get(position) else fail invalid(number_after(lines), if_missing)
 }
 
-fn Line.invalid(self, problem: Problem) -> InvalidRecipe {
-  InvalidRecipe { line_number: @number, problem }
+fn parse_degrees(line: Line, word: Str) -> Temperature {
+  Temperature.read(word) else fail invalid(line.number, :bad_temperature)
 }
 
-fn Line.temperature(self, word: Str) -> Temperature {
-  Temperature.read(word) else fail @invalid(:bad_temperature)
+fn parse_rounds(line: Line, word: Str) -> Rounds {
+  number = word.to_int() else fail invalid(line.number, :bad_rounds)
+  Rounds.of(number) else fail invalid(line.number, :bad_rounds)
 }
 
-fn Line.rounds(self, word: Str) -> Rounds {
-  number = word.to_int() else fail @invalid(:bad_rounds)
-  Rounds.of(number) else fail @invalid(:bad_rounds)
+fn invalid(number: Int, problem: Problem) -> InvalidLine {
+  InvalidLine { file: :recipe, number, message: problem.message }
 }

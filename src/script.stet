@@ -5,7 +5,7 @@ import ./fault { Situation }
 import ./network { Fate, Interference }
 import ./readings { Id, Readings, Temperature, per_controller }
 import ./recipe { Rounds }
-import ./syntax { degrees_rule, filled_lines, read_degrees, read_letter }
+import ./syntax { InvalidLine, degrees_rule, filled_lines, read_degrees, read_letter }
 import ./timeline { Timeline }
 
 // The values that it sends to each peer in a round: its own reading, and each entry of its relay.
@@ -110,24 +110,22 @@ fn Script.add(edit self, cue: Cue) {
   }
 }
 
-pub table Problem | message: Str {
-  expected_cue    | "expected `ROUNDS report to PEER LIE` or `ROUNDS relay SOURCE to PEER LIE`"
-  bad_rounds      | "the rounds are one such as 30 or a rising range such as 30-37, from 1 to 2^63 - 1"
-  bad_source      | "a source is A, B, C or D"
-  bad_peer        | "a peer is A, B, C, D or all"
-  faulty_source   | "the source can't be the faulty controller, whose own reading is its report"
-  faulty_peer     | "the peer can't be the faulty controller"
-  expected_lie    | "expected `says DEGREES`, `adds DEGREES` or `lost` after the peer"
-  bad_degrees     | degrees_rule
+table Problem   | message: Str {
+  expected_cue  | "expected `ROUNDS report to PEER LIE` or `ROUNDS relay SOURCE to PEER LIE`"
+  bad_rounds    | "the rounds are one such as 30 or a rising range such as 30-37, from 1 to 2^63 - 1"
+  bad_source    | "a source is A, B, C or D"
+  bad_peer      | "a peer is A, B, C, D or all"
+  faulty_source | "the source can't be the faulty controller, whose own reading is its report"
+  faulty_peer   | "the peer can't be the faulty controller"
+  expected_lie  | "expected `says DEGREES`, `adds DEGREES` or `lost` after the peer"
+  bad_degrees   | degrees_rule
 }
-
-pub data InvalidScript { line_number: Int, problem: Problem }
 
 pub fn parse(text: Str, faulty: Id) -> Script {
   var script = Script.empty()
   for line in filled_lines(text) {
     cue = parse_cue(line.text.lower_ascii().words().list(), faulty) catch problem {
-      fail InvalidScript { line_number: line.number, problem }
+      fail InvalidLine { file: :script, number: line.number, message: problem.message }
     }
 
     script.add(cue)

@@ -7,10 +7,12 @@ const example = """
   """
 
 // B is the faulty controller.
-fn rejection(text: Str) -> (Int, Problem)? {
-  _ = parse(text, 1) catch e { return (e.line_number, e.problem) }
+fn rejection(text: Str) -> (Int, Text)? {
+  _ = parse(text, 1) catch e { return (e.number, e.message) }
   none
 }
+
+fn at_line(number: Int, problem: Problem) -> (Int, Text) { (number, problem.message) }
 
 test "each line is read as a cue" {
   expect parse(example, 1).cues == [
@@ -56,17 +58,17 @@ test "a bad line is refused, with its number" {
     ("5 report to A says 10000", Problem.bad_degrees),
     ("5 report to A adds 0.25", Problem.bad_degrees),
   ] {
-    expect rejection("# lies\n\n1 report to A lost\n{line}") == (4, problem)
+    expect rejection("# lies\n\n1 report to A lost\n{line}") == at_line(4, problem)
   }
 }
 
 test "the rounds start at 1, and a range can't fall" {
   rounds = each("0", "0-5", "-5", "5-", "5-4", "1-2-3", "1--2", "1.5", "all", "9223372036854775808")
-  expect rejection("{rounds} report to A lost") == (1, :bad_rounds)
+  expect rejection("{rounds} report to A lost") == at_line(1, :bad_rounds)
 }
 
 test "neither end of a range may have a plus sign" {
-  expect rejection("{each("+2", "+2-3", "2-+3")} report to A lost") == (1, :bad_rounds)
+  expect rejection("{each("+2", "+2-3", "2-+3")} report to A lost") == at_line(1, :bad_rounds)
 }
 
 test "a damaged script is read or refused, with no panic" (position: u16, new_byte: u8?) {

@@ -3,6 +3,11 @@ import ./readings { Id, Temperature, letters }
 
 pub data Line { number: Int, text: Str }
 
+pub type FileKind = recipe | log | script
+
+// The first mistake in a file. Every reader fails with this.
+pub data InvalidLine { file: FileKind, number: Int, message: Text }
+
 // Leaves out comments, blank lines and the byte-order mark that some editors write. A line ends at
 // LF, CR or CR LF.
 pub fn filled_lines(text: Str) -> List<Line> {
@@ -20,6 +25,9 @@ pub fn filled_lines(text: Str) -> List<Line> {
 
   lines
 }
+
+// The line that's blamed for something that's missing at the end of a file.
+pub fn number_after(lines: [Line]) -> Int { (lines.last()?.number else 0) + 1 }
 
 pub fn read_letter(word: Str) -> Id? {
   try letters.find_where(letter => letter.equals_no_case_ascii(word))
