@@ -9,7 +9,8 @@ import ./readings {
   Id, Readings, Temperature, at_least, at_most, has_honest_readings, honest_only, how_many, median,
   no_readings, per_controller,
 }
-import ./recipe { Recipe, Rounds }
+import ./recipe { Recipe }
+import ./rounds { Rounds }
 
 // Everything that the faulty controller does wrong in one round. It runs the same rules as the
 // others, but any message that it sends can be replaced, so it may as well be running anything.

@@ -5,7 +5,8 @@ import ./agreement { account, common_list }
 import ./cook { Cook, Valves }
 import ./lockout { Silence }
 import ./readings { Id, Readings, Temperature, median, no_readings, per_controller }
-import ./recipe { Recipe, Rounds }
+import ./recipe { Recipe }
+import ./rounds { Rounds }
 
 // A message doesn't name its sender. Each peer has its own link, so nobody can pose as another, and
 // an inbox has a place for each link.

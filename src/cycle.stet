@@ -10,7 +10,8 @@ import ./readings {
   Id, Readings, Temperature, at_least, at_most, close_to, disagree, has_three_close, honest_only,
   median,
 }
-import ./recipe { Recipe, Rounds }
+import ./recipe { Recipe }
+import ./rounds { RoundRange, Rounds }
 import ./script { Script, follows, last_lie }
 
 // With `as_logged`, it follows the rules, and only its readings may be wrong or empty.
@@ -19,25 +20,8 @@ pub type Conduct = as_logged | broken(Fault) | scripted(Frozen<Script>)
 // The faulty controller, and what's wrong with it.
 pub data Culprit { id: Id, conduct: Conduct }
 
-// The rounds in which the boiler gives no steam.
-pub data Outage { first: Rounds, last: Rounds } where first <= last
-
-pub Outage is Shown {
-  fn text(self) -> Text { "{@first}-{@last}" }
-}
-
-pub Outage is FromText {
-  misfit = "must be a first and a last round, such as 30-37"
-
-  fn read(text: Str) -> Outage? {
-    (from, some(to)) = text.cut('-') else return none
-    first = try Rounds.of(try from.to_int())
-    last = try Rounds.of(try to.to_int())
-    if first <= last { Outage { first, last } } else { none }
-  }
-}
-
-pub data Conditions { noise: Noise, outages: List<Outage> = [] }
+// In the rounds of an outage, the boiler gives no steam.
+pub data Conditions { noise: Noise, outages: List<RoundRange> = [] }
 
 // Where the readings come from. Every cycle shares one copy of a log.
 pub type Source = cooker(Conditions) | log(Frozen<Logbook>)
@@ -312,7 +296,7 @@ fn Culprit.attack(self, now: Situation, edit rng: Rng) -> Attack {
   }
 }
 
-fn is_boiler_up(outages: [Outage], round: Int) -> Bool {
+fn is_boiler_up(outages: [RoundRange], round: Int) -> Bool {
   not outages.any(outage => outage.first <= round <= outage.last)
 }
 

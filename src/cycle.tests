@@ -4,7 +4,7 @@ import ./samples { Tenths, quick, tuna }
 
 const healthy = Setup { recipe: tuna, culprit: none, source: :cooker(Conditions { noise: 0.0 }) }
 
-fn toy(noise: Noise, outages: List<Outage> = []) -> Source {
+fn toy(noise: Noise, outages: List<RoundRange> = []) -> Source {
   :cooker(Conditions { noise, outages })
 }
 
@@ -69,13 +69,13 @@ test "with ordinary noise, no fault spoils a good batch" (drawn: Drawn, seed: In
 
 test "a short outage delays the batch" {
   (verdict, round, held) =
-    ending(Setup { ..healthy, source: toy(0.0, [Outage { first: 30, last: 37 }]) })
+    ending(Setup { ..healthy, source: toy(0.0, [RoundRange { first: 30, last: 37 }]) })
   expect verdict == :passed and round > 94 and held == 55
 }
 
 test "no fault hides a long outage" (drawn: Drawn?, seed: Int) {
   culprit = drawn.map(liar => liar.culprit())
-  setup = Setup { ..healthy, culprit, source: toy(0.5, [Outage { first: 30, last: 50 }]) }
+  setup = Setup { ..healthy, culprit, source: toy(0.5, [RoundRange { first: 30, last: 50 }]) }
   expect ending(setup, seed).0 == :flagged(:held_too_little)
 }
 
@@ -101,7 +101,7 @@ test "noisy sensors can pass a recipe that's just beyond the cooker" {
 }
 
 test "an outage includes its first and last rounds" {
-  outages = [Outage { first: 6, last: 6 }, Outage { first: 2, last: 3 }]
+  outages = [RoundRange { first: 6, last: 6 }, RoundRange { first: 2, last: 3 }]
   expect [1, 2, 3, 4, 5, 6, 7].filter(round => is_boiler_up(outages, round)) == [1, 4, 5, 7]
 }
 
@@ -111,7 +111,7 @@ test "hold time is earned only while the cooker is really hot, to within the noi
   seed: Int,
 ) {
   culprit = drawn.map(liar => liar.culprit())
-  setup = Setup { ..healthy, culprit, source: toy(noise, [Outage { first: 30, last: 37 }]) }
+  setup = Setup { ..healthy, culprit, source: toy(noise, [RoundRange { first: 30, last: 37 }]) }
   var rng = random.new(seed), held = 0
   _ = run(setup, edit rng, round => {
     if round.cluster.witness().cook.held > held { expect actual(round) + noise >= 116.0 }

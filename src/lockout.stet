@@ -4,7 +4,7 @@
 // would then differ. Nor can it go by one other's, since that may be the liar's. But the relays say
 // who had no report, so a round is quiet if two of the three witnesses had none.
 import ./readings { how_many }
-import ./recipe { Rounds }
+import ./rounds { Rounds }
 
 // What one controller knows of one source's silences.
 pub type Silence {

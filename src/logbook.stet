@@ -1,6 +1,9 @@
 // A real batch's readings, and the CSV that they're logged in.
 import ./readings { Id, Readings, has_honest_readings, letters, no_readings }
-import ./syntax { InvalidLine, Line, degrees_rule, filled_lines, number_after, read_degrees }
+import ./syntax {
+  InvalidLine, Line, filled_lines, number_after, read_strict_degrees, read_strict_rounds,
+  strict_degrees_rule,
+}
 
 pub type Logbook {
   // The only controller whose readings may be empty.
@@ -22,7 +25,7 @@ fn Problem.message(self) -> Text {
     :expected_heading => "expected the heading `round,A,B,C,D`"
     :expected_round(round) => "expected round {round}"
     :wrong_field_count => "expected five fields: the round, and the readings of A, B, C and D"
-    :bad_reading(id) => "{letters[id]}'s reading is wrong: {degrees_rule}"
+    :bad_reading(id) => "{letters[id]}'s reading is wrong: {strict_degrees_rule}"
     :empty_reading(id) => "{letters[id]}'s reading is empty, which needs --faulty {letters[id]}"
   }
 }
@@ -47,12 +50,12 @@ fn parse_round(line: Line, round: Int, faulty: Id?) -> Readings {
 
   row = fields(line)
   if row.size != 5 { fail invalid(line.number, :wrong_field_count) }
-  if row[0].parse_digits(10) != round { fail invalid(line.number, :expected_round(round)) }
+  if read_strict_rounds(row[0]) != round { fail invalid(line.number, :expected_round(round)) }
   var sensed = no_readings
   for id in 0..4 {
     field = row[id + 1]
     if not field.is_empty() {
-      sensed[id] = read_degrees(field) else fail invalid(line.number, :bad_reading(id))
+      sensed[id] = read_strict_degrees(field) else fail invalid(line.number, :bad_reading(id))
     } else if faulty != id {
       fail invalid(line.number, :empty_reading(id))
     }

@@ -2,17 +2,18 @@
 import cli
 import random { Rng }
 import ./cooker { Noise }
-import ./cycle { Conditions, Conduct, Culprit, Outage, Setup, Source }
+import ./cycle { Conditions, Conduct, Culprit, Setup, Source }
 import ./fault { Fault }
 import ./logbook { Logbook }
 import ./readings { Id, letters }
 import ./recipe { Recipe }
+import ./rounds { RoundRange, Rounds }
 import ./script { Script }
-import ./syntax { read_letter }
+import ./syntax { read_letter, read_range, read_rounds }
 
 const default_noise: Noise = 0.5
 
-type Count = Int where it >= 1
+type Cycles = Int where it >= 1
 
 pub data Letter { id: Id }
 
@@ -26,10 +27,26 @@ pub Letter is FromText {
   fn read(text: Str) -> Letter? { Letter { id: try read_letter(text) } }
 }
 
+pub data Outage { rounds: RoundRange }
+
+pub Outage is Shown {
+  fn text(self) -> Text { "{@rounds.first}-{@rounds.last}" }
+}
+
+pub Outage is FromText {
+  misfit = "must be a first and a last round, such as 30-37"
+
+  // Unlike a script's range, it needs both of its ends, and each may have a plus sign.
+  fn read(text: Str) -> Outage? {
+    if not text.has('-') { return none }
+    Outage { rounds: try read_range(text, read_rounds) }
+  }
+}
+
 // Simulates four controllers, one of them faulty, and prints each cooking cycle's verdict.
 pub data Options {
   recipe: cli.File,
-  cycles: Count = 1,      // how many batches to cook
+  cycles: Cycles = 1,     // how many batches to cook
   seed: Int = 1,          // the same seed gives the same run
   faulty: Letter?,        // which controller is faulty, or else one is drawn for each cycle
   fault: Fault?,          // how it misbehaves, or else a fault is drawn for each cycle
@@ -38,9 +55,9 @@ pub data Options {
   outages: List<Outage>,  // cut the steam for these rounds of each cycle
   log: cli.File?,         // replay these readings in place of the cooker, and draw no fault
   script: cli.File?,      // what the faulty controller sends, in place of a fault
-  lockout: Count?,        // lock out a controller after this many quiet rounds in a row
+  lockout: Rounds?,       // lock out a controller after this many quiet rounds in a row
   trace: Bool,            // print a line for each round
-  explain: Count?,        // show what each honest controller heard in this round
+  explain: Rounds?,       // show what each honest controller heard in this round
 }
   where not healthy or (faulty is none and fault is none),
     "--healthy can't go with --faulty or --fault",
@@ -75,8 +92,9 @@ pub fn Options.setup(self, inputs: Inputs, edit rng: Rng) -> Setup {
   proved require @fits(inputs)
   claim result.recipe == inputs.recipe and result.lockout == @lockout
   claim match result.source {
-    :cooker(conditions) =>
-      @log is none and conditions.noise == (@noise else 0.5) and conditions.outages == @outages
+    :cooker(conditions) => @log is none
+      and conditions.noise == (@noise else 0.5)
+      and conditions.outages == @outages.map(outage => outage.rounds)
     :log(log) => inputs.log == log
   }
 
@@ -99,7 +117,8 @@ pub fn Options.setup(self, inputs: Inputs, edit rng: Rng) -> Setup {
   source: Source = if inputs.log is some(log) {
     :log(log)
   } else {
-    :cooker(Conditions { noise: @noise else default_noise, outages: @outages })
+    outages = @outages.map(outage => outage.rounds)
+    :cooker(Conditions { noise: @noise else default_noise, outages })
   }
 
   culprit = id.map(liar => Culprit { id: liar, conduct })

@@ -1,8 +1,7 @@
 // A recipe, and the text that a user writes it in.
 import ./readings { Temperature }
-import ./syntax { InvalidLine, Line, filled_lines, number_after }
-
-pub type Rounds = Int where it >= 1
+import ./rounds { Rounds }
+import ./syntax { InvalidLine, Line, filled_lines, number_after, read_degrees, read_rounds }
 
 // Each limit is the most rounds that its stage may take.
 pub data Recipe {
@@ -58,12 +57,11 @@ fn step(lines: [Line], position: Int, if_missing: Problem) -> Line {
 }
 
 fn parse_degrees(line: Line, word: Str) -> Temperature {
-  Temperature.read(word) else fail invalid(line.number, :bad_temperature)
+  read_degrees(word) else fail invalid(line.number, :bad_temperature)
 }
 
 fn parse_rounds(line: Line, word: Str) -> Rounds {
-  number = word.to_int() else fail invalid(line.number, :bad_rounds)
-  Rounds.of(number) else fail invalid(line.number, :bad_rounds)
+  read_rounds(word) else fail invalid(line.number, :bad_rounds)
 }
 
 fn invalid(number: Int, problem: Problem) -> InvalidLine {

@@ -4,8 +4,11 @@ import ./controller { Relay, Report }
 import ./fault { Situation }
 import ./network { Fate, Interference }
 import ./readings { Id, Readings, Temperature, per_controller }
-import ./recipe { Rounds }
-import ./syntax { InvalidLine, degrees_rule, filled_lines, read_degrees, read_letter }
+import ./rounds { RoundRange }
+import ./syntax {
+  InvalidLine, filled_lines, read_letter, read_range, read_strict_degrees, read_strict_rounds,
+  strict_degrees_rule,
+}
 import ./timeline { Timeline }
 
 // The values that it sends to each peer in a round: its own reading, and each entry of its relay.
@@ -14,8 +17,7 @@ pub type Audience = all | only(Id)
 pub type Lie = says(Temperature) | adds(Temperature) | lost
 
 // One line of a script.
-pub data Cue { first: Rounds, last: Rounds, topic: Topic, audience: Audience, lie: Lie }
-  where first <= last
+pub data Cue { rounds: RoundRange, topic: Topic, audience: Audience, lie: Lie }
 
 pub type Script {
   pub readonly cues: List<Cue>,
@@ -40,7 +42,8 @@ table slot(topic: Topic) -> Int {
 pub spec fn last_lie(cues: [Cue], topic: Topic, peer: Id, round: Int) -> Lie? {
   cue = try cues.last()
   is_for_peer = cue.audience == :all or cue.audience == :only(peer)
-  if cue.topic == topic and is_for_peer and cue.first <= round <= cue.last { return cue.lie }
+  is_in_range = cue.rounds.first <= round <= cue.rounds.last
+  if cue.topic == topic and is_for_peer and is_in_range { return cue.lie }
   last_lie(cues[..cues.size - 1], topic, peer, round)
 }
 
@@ -106,7 +109,7 @@ fn Script.add(edit self, cue: Cue) {
     }
 
     if cue.audience is :only(id) and id != peer { continue }
-    @lies[slot(cue.topic)][peer].set(cue.first, cue.last, cue.lie)
+    @lies[slot(cue.topic)][peer].set(cue.rounds.first, cue.rounds.last, cue.lie)
   }
 }
 
@@ -118,7 +121,7 @@ table Problem   | message: Str {
   faulty_source | "the source can't be the faulty controller, whose own reading is its report"
   faulty_peer   | "the peer can't be the faulty controller"
   expected_lie  | "expected `says DEGREES`, `adds DEGREES` or `lost` after the peer"
-  bad_degrees   | degrees_rule
+  bad_degrees   | strict_degrees_rule
 }
 
 pub fn parse(text: Str, faulty: Id) -> Script {
@@ -141,15 +144,8 @@ fn parse_cue(words: [Str], faulty: Id) -> Cue {
     else => fail Problem.expected_cue
   }
 
-  (first, last) = read_rounds(words[0]) else fail Problem.bad_rounds
-  Cue { first, last, topic, audience: parse_peer(rest[0], faulty), lie: parse_lie(rest[1..]) }
-}
-
-fn read_rounds(word: Str) -> (Rounds, Rounds)? {
-  (from, to) = word.cut('-')
-  first = try Rounds.of(try from.parse_digits(10))
-  last = try Rounds.of(try (to else from).parse_digits(10))
-  if first <= last { (first, last) } else { none }
+  rounds = read_range(words[0], read_strict_rounds) else fail Problem.bad_rounds
+  Cue { rounds, topic, audience: parse_peer(rest[0], faulty), lie: parse_lie(rest[1..]) }
 }
 
 fn parse_source(word: Str, faulty: Id) -> Topic {
@@ -167,8 +163,8 @@ fn parse_peer(word: Str, faulty: Id) -> Audience {
 
 fn parse_lie(words: [Str]) -> Lie {
   match words {
-    ["says", degrees] => :says(read_degrees(degrees) else fail Problem.bad_degrees)
-    ["adds", degrees] => :adds(read_degrees(degrees) else fail Problem.bad_degrees)
+    ["says", degrees] => :says(read_strict_degrees(degrees) else fail Problem.bad_degrees)
+    ["adds", degrees] => :adds(read_strict_degrees(degrees) else fail Problem.bad_degrees)
     ["lost"] => :lost
     else => fail Problem.expected_lie
   }

@@ -1,3 +1,4 @@
+import ./rounds { Rounds }
 import ./samples { damaged }
 
 const example = """
@@ -14,11 +15,13 @@ fn rejection(text: Str) -> (Int, Text)? {
 
 fn at_line(number: Int, problem: Problem) -> (Int, Text) { (number, problem.message) }
 
+fn range(first: Rounds, last: Rounds) -> RoundRange { RoundRange { first, last } }
+
 test "each line is read as a cue" {
   expect parse(example, 1).cues == [
-    Cue { first: 20, last: 74, topic: :report, audience: :all, lie: :adds(-0.4) },
-    Cue { first: 30, last: 30, topic: :report, audience: :only(0), lie: :says(146.0) },
-    Cue { first: 30, last: 31, topic: :relay(2), audience: :only(3), lie: :lost },
+    Cue { rounds: range(20, 74), topic: :report, audience: :all, lie: :adds(-0.4) },
+    Cue { rounds: range(30, 30), topic: :report, audience: :only(0), lie: :says(146.0) },
+    Cue { rounds: range(30, 31), topic: :relay(2), audience: :only(3), lie: :lost },
   ]
 }
 

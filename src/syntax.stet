@@ -1,5 +1,9 @@
 // The pieces of text that the options, the recipe, the log and the script have in common.
+//
+// Numbers have two spellings. A recipe and the options take the freer one, and a log and a script
+// take only the strict one.
 import ./readings { Id, Temperature, letters }
+import ./rounds { RoundRange, Rounds }
 
 pub data Line { number: Int, text: Str }
 
@@ -33,12 +37,28 @@ pub fn read_letter(word: Str) -> Id? {
   try letters.find_where(letter => letter.equals_no_case_ascii(word))
 }
 
-pub const degrees_rule = "degrees run from -999.9 to 9999.9, with at most one decimal place"
+// Takes a plus sign.
+pub fn read_rounds(word: Str) -> Rounds? { Rounds.of(try word.to_int()) }
 
-// Reads the degrees in a log or a script.
-pub fn read_degrees(word: Str) -> Temperature? {
-  // `Temperature.read` would also take an exponent.
+// Takes nothing but digits.
+pub fn read_strict_rounds(word: Str) -> Rounds? { Rounds.of(try word.parse_digits(10)) }
+
+// Reads one round such as 30, or a range such as 30-37, with either of those two as `read_end`.
+pub fn read_range(word: Str, read_end: fn(Str) -> Rounds?) -> RoundRange? {
+  (from, to) = word.cut('-')
+  first = try read_end(from)
+  last = try read_end(to else from)
+  if first <= last { RoundRange { first, last } } else { none }
+}
+
+// Takes an exponent, as in 1.16e2, and any size that a Temperature can hold.
+pub fn read_degrees(word: Str) -> Temperature? { Temperature.read(word) }
+
+pub const strict_degrees_rule = "degrees run from -999.9 to 9999.9, with at most one decimal place"
+
+// Takes no exponent, and nothing outside that rule's range.
+pub fn read_strict_degrees(word: Str) -> Temperature? {
   if word.has('e') or word.has('E') { return none }
-  degrees = try Temperature.read(word)
+  degrees = try read_degrees(word)
   if -999.9 <= degrees <= 9999.9 { degrees } else { none }
 }

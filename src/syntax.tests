@@ -1,4 +1,4 @@
-test read_degrees {
+test read_strict_degrees {
   "20"                   => 20.0
   "+0.5"                 => 0.5
   "-0.4"                 => -0.4
@@ -25,14 +25,28 @@ test read_degrees {
 
 test "every temperature in the range reads back" {
   for units in -9999..=99999 {
-    expect read_degrees("{Temperature.units(units)}") == Temperature.units(units)
+    expect read_strict_degrees("{Temperature.units(units)}") == Temperature.units(units)
   }
 }
 
 test "any number of zeros may follow the tenths, but no other digit" {
   zeros = "0".repeat(each(1, 18, 40, 5000))
-  expect read_degrees("116.5{zeros}") == 116.5
-  expect read_degrees("116.5{zeros}1") is none
+  expect read_strict_degrees("116.5{zeros}") == 116.5
+  expect read_strict_degrees("116.5{zeros}1") is none
+}
+
+test read_degrees {
+  "1.16e2" => 116.0
+  "-1000"  => -1000.0
+  "20.15"  => none
+}
+
+test "only the freer spelling of a range may have plus signs" {
+  range = RoundRange { first: 2, last: 3 }
+  signed = each("+2-3", "2-+3")
+  expect read_range("2-3", read_strict_rounds) == range
+  expect read_range(signed, read_rounds) == range
+  expect read_range(signed, read_strict_rounds) is none
 }
 
 // All three files are split by `filled_lines`.

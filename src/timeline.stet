@@ -1,7 +1,7 @@
 // A value for each round, which is set a range at a time. Neither setting nor reading takes time
 // for the length of a range, or for the other ranges that overlap it.
 import sorted { Entry, SortedMap }
-import ./recipe { Rounds }
+import ./rounds { Rounds }
 
 pub type Timeline<T: Plain + Equal> {
   // Each run of rounds is kept under its last round, and starts just after the run before it.
