@@ -40,11 +40,14 @@ pub type Cluster {
     }
   }
 
-  // They keep the same count of its quiet rounds, so they lock it out in the same round.
+  // All four have the same limit on quiet rounds.
   claim every id in 0..4 { @controllers[id].lockout == @controllers[0].lockout }
+
+  // The honest ones keep the same count of the faulty one's quiet rounds, so they lock it out in
+  // the same round.
   claim every id in 0..4 {
     if @faulty is some(liar) and liar != id {
-      @controllers[id].silences[liar] == @controllers[first_honest(@faulty)].silences[liar]
+      @controllers[id].quiet_counts[liar] == @controllers[first_honest(@faulty)].quiet_counts[liar]
     }
   }
 
@@ -52,8 +55,8 @@ pub type Cluster {
   claim every id in 0..4 {
     every source in 0..4 {
       if @faulty != id and @faulty != source {
-        silence = @controllers[id].silences[source]
-        silence.locked_out_in is none and silence.quiet_rounds == 0
+        count = @controllers[id].quiet_counts[source]
+        count.locked_out_in is none and count.quiet_rounds == 0
       }
     }
   }
@@ -78,6 +81,7 @@ spec fn is_fate_of<T: Copy + Equal>(arrived: T?, fate: Fate<T>) -> Bool {
   }
 }
 
+// The spokesman's place. Cluster's own claims use this, since `spokesman` relies on those claims.
 fn first_honest(faulty: Id?) -> Id {
   claim faulty != result
 
@@ -85,32 +89,26 @@ fn first_honest(faulty: Id?) -> Id {
 }
 
 pub fn Cluster.new(recipe: Recipe, faulty: Id?, lockout: Rounds? = none) -> Cluster {
-  claim result.faulty == faulty and result.witness().cook == Cook(recipe)
-  claim result.witness().round == 0 and result.witness().lockout == lockout
+  claim result.faulty == faulty and result.spokesman().cook == Cook(recipe)
+  claim result.spokesman().round == 0 and result.spokesman().lockout == lockout
   claim result.locked_out_in() is none and result.quiet_rounds() == 0
 
   Cluster { faulty, controllers: per_controller(id => Controller(id, recipe, lockout)) }
 }
 
 // An honest controller, which can speak for them all.
-pub fn Cluster.witness(self) -> Controller {
+pub fn Cluster.spokesman(self) -> Controller {
   claim @faulty != result.id and result == @controllers[result.id]
 
   @controllers[first_honest(@faulty)]
 }
 
 // The round in which the honest controllers locked the faulty one out, if they have.
-pub fn Cluster.locked_out_in(self) -> Int? {
-  @controllers[first_honest(@faulty)].silences[try @faulty].locked_out_in
-}
+pub fn Cluster.locked_out_in(self) -> Int? { @spokesman().quiet_counts[try @faulty].locked_out_in }
 
 // Their count of its quiet rounds in a row.
 pub spec fn Cluster.quiet_rounds(self) -> Int {
-  if @faulty is some(liar) {
-    @controllers[first_honest(@faulty)].silences[liar].quiet_rounds
-  } else {
-    0
-  }
+  if @faulty is some(liar) { @spokesman().quiet_counts[liar].quiet_rounds } else { 0 }
 }
 
 // Whether at least two of the faulty controller's peers had no report from it in the latest round.
@@ -139,7 +137,7 @@ pub fn Cluster.run_round(
   is_last: Bool = false,
 ) -> Valves {
   proved require has_honest_readings(sensed, @faulty)
-  claim @faulty == old @faulty and @witness().round == (old self).witness().round + 1
+  claim @faulty == old @faulty and @spokesman().round == (old self).spokesman().round + 1
 
   // Every honest controller's list has every honest controller's true reading.
   claim every id in 0..4 {
@@ -188,43 +186,43 @@ pub fn Cluster.run_round(
 
   // Until a lockout, a quiet round adds to the count, and any other starts it again. The round in
   // which it reaches the limit is that of the lockout.
-  claim @witness().lockout == (old self).witness().lockout
-  claim if @witness().lockout is some(limit) and (old self).locked_out_in() is none {
+  claim @spokesman().lockout == (old self).spokesman().lockout
+  claim if @spokesman().lockout is some(limit) and (old self).locked_out_in() is none {
     @quiet_rounds() == if @is_quiet() { min((old self).quiet_rounds() + 1, limit) } else { 0 }
   }
 
   claim if (old self).locked_out_in() is none {
     @locked_out_in()
-      == if @witness().lockout == @quiet_rounds() { some(@witness().round) } else { none }
+      == if @spokesman().lockout == @quiet_rounds() { some(@spokesman().round) } else { none }
   }
 
   // From the next round on, the lists have the honest readings and nothing else.
   claim if (old self).locked_out_in() is not none {
     @locked_out_in() == (old self).locked_out_in()
-      and @witness().list == honest_only(sensed, @faulty)
+      and @spokesman().list == honest_only(sensed, @faulty)
   }
 
   // Otherwise the faulty controller's entry is the value that two honest controllers heard from it,
   // and is empty if no two heard the same.
   claim if @faulty is some(liar) and (old self).locked_out_in() is none {
     every told: Temperature {
-      (@witness().list[liar] == told)
+      (@spokesman().list[liar] == told)
         == (how_many(id => id != liar and @controllers[id].heard[liar] == told) >= 2)
     }
   }
 
   // There's always a median. At least two honest readings are that hot, and one is that cool.
-  claim median(@witness().list) is some(agreed)
+  claim median(@spokesman().list) is some(agreed)
     and at_least(honest_only(sensed, @faulty), agreed) >= 2
     and at_most(honest_only(sensed, @faulty), agreed) >= 1
 
   // That median drives the recipe.
-  claim @witness().cook
-    == (old self).witness().cook.after(median(@witness().list)).ended_if(is_last)
+  claim @spokesman().cook
+    == (old self).spokesman().cook.after(median(@spokesman().list)).ended_if(is_last)
 
   // The valves do what the honest controllers ask. Taking each choice of faulty controller in turn,
   // with 4 for none, keeps this proof well within the search's limit.
-  claim result == @witness().cook.valves(median(@witness().list)) by { cases @faulty else 4 }
+  claim result == @spokesman().cook.valves(median(@spokesman().list)) by { cases @faulty else 4 }
 
   var nodes = @controllers
   relays = exchange_reports(edit nodes, sensed, @faulty, attack.reports)
@@ -238,7 +236,7 @@ pub fn Cluster.run_round(
 
   prove median(nodes[first].list) is some(agreed)
     and at_least(honest_only(sensed, @faulty), agreed) >= 2
-  spec heat_to = @witness().cook.recipe.heat_to
+  spec heat_to = @spokesman().cook.recipe.heat_to
   spec is_hot = at_least(honest_only(sensed, @faulty), heat_to) >= 2
   prove nodes[first].cook.held <= @controllers[first].cook.held + Int(is_hot)
   @controllers = nodes
@@ -261,7 +259,7 @@ fn exchange_reports(
       and node.round == earlier.round + 1
       and node.lockout == earlier.lockout
       and node.cook == earlier.cook
-      and node.silences == earlier.silences
+      and node.quiet_counts == earlier.quiet_counts
   }
 
   claim every id in 0..4 {
@@ -321,7 +319,7 @@ fn exchange_relays(
       and node.heard == earlier.heard
   }
 
-  claim every id in 0..4 { nodes[id].follows_silences((old nodes)[id].silences) }
+  claim every id in 0..4 { nodes[id].follows_quiet_counts((old nodes)[id].quiet_counts) }
   claim every id in 0..4 {
     nodes[id].cook == (old nodes)[id].cook.after(median(nodes[id].list)).ended_if(is_last)
   }

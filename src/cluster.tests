@@ -28,7 +28,7 @@ test "every way of telling each peer hot, cold or nothing leaves the lists ident
     var cluster = Cluster(tuna, faulty)
     _ = cluster.run_round(sensed, attack)
     for controller in honest(cluster) {
-      expect controller.list == cluster.witness().list
+      expect controller.list == cluster.spokesman().list
       expect controller.list[controller.id] == sensed[controller.id]
     }
   }
@@ -72,9 +72,9 @@ test "a liar and one warm sensor earn no hold time" {
   var cluster = Cluster(tuna, 3)
   _ = cluster.run_round([116.0; 4], Attack {})
   _ = cluster.run_round([115.9, 115.9, 130.0, 999.0], Attack {})
-  expect cluster.witness().cook.stage == :holding and cluster.witness().cook.held == 0
+  expect cluster.spokesman().cook.stage == :holding and cluster.spokesman().cook.held == 0
   _ = cluster.run_round([115.9, 116.0, 116.0, 999.0], Attack {})
-  expect cluster.witness().cook.held == 1
+  expect cluster.spokesman().cook.held == 1
 }
 
 test "the faulty controller's vote can't work the valves" {
@@ -109,7 +109,8 @@ test "the honest controllers stay in step under any attack" (
     readings = per_controller(id => if has_gap and faulty == id { none } else { some(degrees[id]) })
     _ = cluster.run_round(readings, attack)
     for controller in honest(cluster) {
-      expect controller.list == cluster.witness().list and controller.cook == cluster.witness().cook
+      expect controller.list == cluster.spokesman().list
+        and controller.cook == cluster.spokesman().cook
     }
   }
 }

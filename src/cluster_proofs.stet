@@ -8,7 +8,7 @@ spec fn Cluster.leads_to(self, nodes: [Controller; 4], sensed: Readings) -> Bool
     node.id == id
       and node.round == nodes[0].round
       and node.lockout == @controllers[id].lockout
-      and node.follows_silences(@controllers[id].silences)
+      and node.follows_quiet_counts(@controllers[id].quiet_counts)
       and every peer in 0..4 {
         if @faulty != id and @faulty != peer {
           node.heard[peer] == sensed[peer]
@@ -56,8 +56,8 @@ proof fn same_counts(cluster: Cluster, nodes: [Controller; 4], sensed: Readings)
   claim every id in 0..4 {
     every source in 0..4 {
       if faulty != id and faulty != source {
-        silence = nodes[id].silences[source]
-        silence.locked_out_in is none and silence.quiet_rounds == 0
+        count = nodes[id].quiet_counts[source]
+        count.locked_out_in is none and count.quiet_rounds == 0
       }
     }
   } by {
@@ -66,11 +66,11 @@ proof fn same_counts(cluster: Cluster, nodes: [Controller; 4], sensed: Readings)
 
   claim every id in 0..4 {
     if faulty is some(liar) and liar != id {
-      earlier = cluster.controllers[first].silences[liar]
-      misses = per_controller(peer => peer != liar and nodes[peer].heard[liar] is none)
-      nodes[id].silences[liar]
+      earlier = cluster.controllers[first].quiet_counts[liar]
+      quiet_to = per_controller(peer => peer != liar and nodes[peer].heard[liar] is none)
+      nodes[id].quiet_counts[liar]
         == if nodes[first].lockout is some(limit) {
-          earlier.after(nodes[first].round, misses, limit)
+          earlier.after(nodes[first].round, quiet_to, limit)
         } else {
           earlier
         }

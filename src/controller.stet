@@ -3,7 +3,7 @@
 // a silent peer can't make it wait. It doesn't know which peer is faulty.
 import ./agreement { account, common_list }
 import ./cook { Cook, Valves }
-import ./lockout { Silence }
+import ./lockout { QuietCount }
 import ./readings { Id, Readings, Temperature, median, no_readings, per_controller }
 import ./recipe { Recipe }
 import ./rounds { Rounds }
@@ -23,12 +23,12 @@ pub type Controller {
 
   // The quiet rounds in a row that lock a peer out, or none if they never do.
   pub readonly lockout: Rounds?,
-  pub readonly silences: [Silence; 4],
+  pub readonly quiet_counts: [QuietCount; 4],
 }
-  claim if @lockout is none { @silences == [Silence(); 4] }
+  claim if @lockout is none { @quiet_counts == [QuietCount(); 4] }
 
 pub fn Controller.new(id: Id, recipe: Recipe, lockout: Rounds? = none) -> Controller {
-  Controller { id, cook: Cook(recipe), lockout, silences: [Silence(); 4] }
+  Controller { id, cook: Cook(recipe), lockout, quiet_counts: [QuietCount(); 4] }
 }
 
 // Starts the next round, and returns the report to send to every peer, if there's a reading.
@@ -76,7 +76,7 @@ pub fn Controller.decide(edit self, inbox: [Relay?; 4], is_last: Bool = false) -
     and @id == old @id
     and @round == old @round
     and @lockout == old @lockout
-  claim @follows_silences((old self).silences)
+  claim @follows_quiet_counts((old self).quiet_counts)
   claim @cook == (old @cook).after(median(@list)).ended_if(is_last)
   claim @is_moved_by_median(old @cook)
   claim result == @cook.valves(median(@list))
@@ -87,8 +87,11 @@ pub fn Controller.decide(edit self, inbox: [Relay?; 4], is_last: Bool = false) -
 
   @list = common_list(@id, @heard, @relays)
   if @lockout is some(limit) {
+    // A lockout starts in the round after the one that completes its count. So the entries have to
+    // be emptied by the counts that this round began with, before those are updated.
     @list = per_controller(source => if @is_locked_out(source) { none } else { @list[source] })
-    @silences = per_controller(source => @silences[source].after(@round, @misses(source), limit))
+    @quiet_counts =
+      per_controller(source => @quiet_counts[source].after(@round, @quiet_to(source), limit))
   }
 
   agreed = median(@list)
@@ -98,9 +101,9 @@ pub fn Controller.decide(edit self, inbox: [Relay?; 4], is_last: Bool = false) -
 
 // Whether the list and the counts follow from what was heard in this round, and from the counts
 // that it began with. Only an earlier round's lockout empties an entry.
-pub spec fn Controller.follows_silences(self, silences: [Silence; 4]) -> Bool {
+pub spec fn Controller.follows_quiet_counts(self, earlier_counts: [QuietCount; 4]) -> Bool {
   every source in 0..4 {
-    earlier = silences[source]
+    earlier = earlier_counts[source]
     entry = if earlier.locked_out_in is none {
       common_list(@id, @heard, @relays)[source]
     } else {
@@ -108,12 +111,12 @@ pub spec fn Controller.follows_silences(self, silences: [Silence; 4]) -> Bool {
     }
 
     counted = if @lockout is some(limit) {
-      earlier.after(@round, @misses(source), limit)
+      earlier.after(@round, @quiet_to(source), limit)
     } else {
       earlier
     }
 
-    @list[source] == entry and @silences[source] == counted
+    @list[source] == entry and @quiet_counts[source] == counted
   }
 }
 
@@ -127,11 +130,11 @@ pub spec fn Controller.is_moved_by_median(self, earlier: Cook) -> Bool {
 }
 
 fn Controller.is_locked_out(self, source: Id) -> Bool {
-  @silences[source].locked_out_in is not none
+  @quiet_counts[source].locked_out_in is not none
 }
 
 // Which of a source's witnesses had no report from it in this round, as far as this one was told.
-pub fn Controller.misses(self, source: Id) -> [Bool; 4] {
+pub fn Controller.quiet_to(self, source: Id) -> [Bool; 4] {
   per_controller(
     witness => witness != source and account(@id, @heard, @relays, witness, source) is none
   )

@@ -49,8 +49,8 @@ pub data Round {
 }
 
 // The honest controllers' median, and their progress at the end of the round.
-spec fn Round.agreed(self) -> Temperature? { median(@cluster.witness().list) }
-spec fn Round.cook(self) -> Cook { @cluster.witness().cook }
+spec fn Round.agreed(self) -> Temperature? { median(@cluster.spokesman().list) }
+spec fn Round.cook(self) -> Cook { @cluster.spokesman().cook }
 
 // Whether the round's agreed median met the recipe's temperature.
 spec fn Round.is_hot(self, recipe: Recipe) -> Bool {
@@ -86,13 +86,13 @@ pub type Cycle {
   fault_rng: Rng,
 }
   claim @cluster.faulty == @setup.culprit?.id
-  claim @cluster.witness().cook.recipe == @setup.recipe
-  claim @cluster.witness().lockout == @setup.lockout
-  claim @cluster.witness().round == @cluster.witness().cook.rounds
+  claim @cluster.spokesman().cook.recipe == @setup.recipe
+  claim @cluster.spokesman().lockout == @setup.lockout
+  claim @cluster.spokesman().round == @cluster.spokesman().cook.rounds
 
   // A replay has its verdict by the end of its log.
-  claim if @setup.source is :log(log) and @cluster.witness().cook.verdict is none {
-    @cluster.witness().cook.rounds < log.rounds.size
+  claim if @setup.source is :log(log) and @cluster.spokesman().cook.verdict is none {
+    @cluster.spokesman().cook.rounds < log.rounds.size
   }
 
 pub fn Cycle.new(setup: Setup, edit rng: Rng) -> Cycle {
@@ -108,7 +108,7 @@ pub fn Cycle.new(setup: Setup, edit rng: Rng) -> Cycle {
   }
 }
 
-pub fn Cycle.rounds(self) -> Int { @cluster.witness().cook.rounds }
+pub fn Cycle.rounds(self) -> Int { @cluster.spokesman().cook.rounds }
 
 // Returns none until the honest controllers have reached their verdict.
 pub fn Cycle.outcome(self) -> Outcome? {
@@ -131,7 +131,7 @@ pub fn Cycle.outcome(self) -> Outcome? {
     result is not none
   }
 
-  cook = @cluster.witness().cook
+  cook = @cluster.spokesman().cook
   Outcome {
     verdict: try cook.verdict,
     round: cook.rounds,
@@ -227,7 +227,7 @@ pub fn Cycle.run_round(edit self) -> Round {
   // After it, the list has those readings alone.
   claim if (old self).cluster.locked_out_in() is not none {
     @cluster.locked_out_in() == (old self).cluster.locked_out_in()
-      and @cluster.witness().list == honest_only(result.sensed, faulty)
+      and @cluster.spokesman().list == honest_only(result.sensed, faulty)
   }
 
   // Its median lies among those readings, and so is within the noise of the real temperature.
@@ -242,7 +242,7 @@ pub fn Cycle.run_round(edit self) -> Round {
   }
 
   // That median alone moves the recipe on, earns hold time and sets the valves.
-  spec earlier = (old self).cluster.witness().cook
+  spec earlier = (old self).cluster.spokesman().cook
   spec is_end_of_log =
     (old self).setup.source is :log(log) and earlier.rounds + 1 == log.rounds.size
   claim result.cook() == earlier.after(result.agreed()).ended_if(is_end_of_log)
@@ -371,8 +371,8 @@ pub fn run(setup: Setup, edit rng: Rng, watch: fn(Round)) -> Outcome {
         and final.cluster == cycle.cluster
     }
 
-    invariant cycle.cluster.witness().cook.held <= rounds_agreed_hot(setup.recipe)
-    invariant cycle.cluster.witness().cook.held <= rounds_really_hot(setup)
+    invariant cycle.cluster.spokesman().cook.held <= rounds_agreed_hot(setup.recipe)
+    invariant cycle.cluster.spokesman().cook.held <= rounds_really_hot(setup)
     invariant if setup.source is :log(log) { cycle.rounds() <= log.rounds.size }
     invariant if cycle.outcome() is not none { cycle.rounds() >= 1 }
     invariant is_last_disagreement(cycle.disagreed_in, setup.source, cycle.rounds())

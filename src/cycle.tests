@@ -114,8 +114,8 @@ test "hold time is earned only while the cooker is really hot, to within the noi
   setup = Setup { ..healthy, culprit, source: toy(noise, [RoundRange { first: 30, last: 37 }]) }
   var rng = random.new(seed), held = 0
   _ = run(setup, edit rng, round => {
-    if round.cluster.witness().cook.held > held { expect actual(round) + noise >= 116.0 }
-    held = round.cluster.witness().cook.held
+    if round.cluster.spokesman().cook.held > held { expect actual(round) + noise >= 116.0 }
+    held = round.cluster.spokesman().cook.held
   })
 }
 
@@ -150,7 +150,8 @@ test "each round is shown once and in order, and the last has the verdict" (
   expect rounds.size == last_round
   for at, round in rounds {
     expect round.number == at + 1
-    expect round.cluster.witness().cook.verdict == if at + 1 == last_round { verdict } else { none }
+    expect round.cluster.spokesman().cook.verdict
+      == if at + 1 == last_round { verdict } else { none }
   }
 
   expect rounds.last()?.valves == :shut
@@ -162,14 +163,14 @@ test "the faulty controller exaggerates its own sensor's reading" {
     Setup { ..healthy, culprit: Culprit { id, conduct: :broken(:hot) }, source: toy(0.5) },
     1,
   ) {
-    expect round.cluster.witness().list[id] == actual(round) + sensor_errors(round)[id] + 30.0
+    expect round.cluster.spokesman().list[id] == actual(round) + sensor_errors(round)[id] + 30.0
   }
 }
 
 test "a seed changes the fault's choices, and not just the noise" {
   setup = Setup { ..healthy, culprit: Culprit { id: 3, conduct: :broken(:two_faced) } }
-  expect watched(setup, 1).map(round => round.cluster.witness().list)
-    != watched(setup, 2).map(round => round.cluster.witness().list)
+  expect watched(setup, 1).map(round => round.cluster.spokesman().list)
+    != watched(setup, 2).map(round => round.cluster.spokesman().list)
 }
 
 // Its peers ignore these messages, so nothing that's printed would show a mistake in them.
@@ -229,7 +230,7 @@ test "a replay's lists have each round's honest readings, whatever the fault" (
   rounds = watched(replay(logged, culprit), seed)
   expect rounds.size <= logged.size and rounds.last()?.valves == :shut
   for at, round in rounds {
-    list = round.cluster.witness().list
+    list = round.cluster.spokesman().list
     expect round.actual is none
     for id in 0..4 {
       is_true = id != culprit.id or match culprit.conduct {

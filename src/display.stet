@@ -68,7 +68,7 @@ pub fn trace_heading() -> Text {
 
 // The honest controllers' list, and their state at the end of the round.
 pub fn trace_line(round: Round) -> Text {
-  Controller { list, cook, .. } = round.cluster.witness()
+  Controller { list, cook, .. } = round.cluster.spokesman()
   number = "{round.number}".pad_start(5)
   temperatures =
     temperature_column(round.actual) + list_columns(list) + temperature_column(median(list))

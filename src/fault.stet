@@ -49,12 +49,12 @@ pub fn Fault.attack(self, liar: Id, now: Situation, edit rng: Rng) -> Attack {
 
 fn Fault.story(self, liar: Id, now: Situation, edit rng: Rng) -> Story {
   match self {
-    :silent => silence
+    :silent => nothing_sent
     :lossy => Story {
       report: maybe_lost(:delivered, edit rng),
       relay: maybe_lost(:delivered, edit rng),
     }
-    :late => shifted(liar, now.round - 1, now.sensed_before else return silence, 0.0)
+    :late => shifted(liar, now.round - 1, now.sensed_before else return nothing_sent, 0.0)
     :hot => shifted(liar, now.round, now.sensed, exaggeration)
     :cold => shifted(liar, now.round, now.sensed, -exaggeration)
     :two_faced => shifted(liar, now.round, now.sensed, exaggeration * rng.between(-1, 1))
@@ -69,7 +69,7 @@ fn Fault.story(self, liar: Id, now: Situation, edit rng: Rng) -> Story {
   }
 }
 
-const silence = Story { report: :lost, relay: :lost }
+const nothing_sent = Story { report: :lost, relay: :lost }
 
 // A story that hangs together: the liar's report, and all that it relays, are off by the same.
 fn shifted(liar: Id, round: Int, sensed: Readings, shift: Temperature) -> Story {

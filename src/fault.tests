@@ -9,8 +9,8 @@ fn agreed_entries(fault: Fault) -> Set<Temperature?> {
   for round in 1..=200 {
     now = Situation { round, sensed, sensed_before: if round > 1 { sensed } else { none } }
     _ = cluster.run_round(sensed, fault.attack(3, now, edit rng))
-    expect cluster.witness().list[..3] == [100.0, 100.1, 100.2]
-    entries.add(cluster.witness().list[3])
+    expect cluster.spokesman().list[..3] == [100.0, 100.1, 100.2]
+    entries.add(cluster.spokesman().list[3])
   }
 
   entries

@@ -2,12 +2,12 @@ import ./readings { letters, per_controller }
 
 // Each word is a round, and names the witnesses that had no report in it.
 fn locked_out_in(limit: Rounds, rounds: Str) -> Int? {
-  var silence = Silence()
+  var count = QuietCount()
   for at, word in rounds.words().list() {
-    silence = silence.after(at + 1, per_controller(id => word.contains(letters[id])), limit)
+    count = count.after(at + 1, per_controller(id => word.contains(letters[id])), limit)
   }
 
-  silence.locked_out_in
+  count.locked_out_in
 }
 
 test "a source is locked out in the round that completes the count, and stays out" {
