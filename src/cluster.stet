@@ -1,6 +1,6 @@
 // Four controllers on the simulated network. The claims here hold for every attack, and not just
 // those that the simulator's faults make.
-part cluster_proofs
+part cluster_specs, cluster_proofs
 
 import ./controller { Controller, Relay, Report }
 import ./cook { Cook, Valves }
@@ -52,14 +52,7 @@ pub type Cluster {
   }
 
   // They never lock out one of their own, since only the liar can say that it had no report.
-  claim every id in 0..4 {
-    every source in 0..4 {
-      if @faulty != id and @faulty != source {
-        count = @controllers[id].quiet_counts[source]
-        count.locked_out_in is none and count.quiet_rounds == 0
-      }
-    }
-  }
+  claim keeps_honest_peers(@controllers, @faulty)
 
   // A faulty controller can't get a batch flagged by withholding readings.
   claim @controllers[first_honest(@faulty)].cook.verdict != :flagged(:too_few_readings)
@@ -67,19 +60,6 @@ pub type Cluster {
   // A liar can't earn hold time that the honest sensors don't support.
   claim @controllers[first_honest(@faulty)].cook.held <= @hot_rounds
   claim @hot_rounds <= @controllers[first_honest(@faulty)].round
-
-spec fn in_step(a: Controller, b: Controller) -> Bool {
-  a.round == b.round and a.list == b.list and a.cook == b.cook
-}
-
-// Whether what arrived is what the attack chose for that message.
-spec fn is_fate_of<T: Copy + Equal>(arrived: T?, fate: Fate<T>) -> Bool {
-  match fate {
-    :delivered => arrived is not none
-    :lost => arrived is none
-    :replaced(lie) => arrived == lie
-  }
-}
 
 // The spokesman's place. Cluster's own claims use this, since `spokesman` relies on those claims.
 fn first_honest(faulty: Id?) -> Id {
@@ -106,28 +86,6 @@ pub fn Cluster.spokesman(self) -> Controller {
 // The round in which the honest controllers locked the faulty one out, if they have.
 pub fn Cluster.locked_out_in(self) -> Int? { @spokesman().quiet_counts[try @faulty].locked_out_in }
 
-// Their count of its quiet rounds in a row.
-pub spec fn Cluster.quiet_rounds(self) -> Int {
-  if @faulty is some(liar) { @spokesman().quiet_counts[liar].quiet_rounds } else { 0 }
-}
-
-// Whether at least two of the faulty controller's peers had no report from it in the latest round.
-pub spec fn Cluster.is_quiet(self) -> Bool {
-  @faulty is some(liar) and how_many(id => id != liar and @controllers[id].heard[liar] is none) >= 2
-}
-
-// Whether each honest controller has its honest peers' reports and relays, just as they were made.
-pub spec fn Cluster.is_heard_truly(self, sensed: Readings) -> Bool {
-  every id in 0..4 {
-    every peer in 0..4 {
-      if @faulty != id and @faulty != peer and id != peer {
-        @controllers[id].heard[peer] == sensed[peer]
-          and @controllers[id].relays[peer] == @controllers[peer].heard
-      }
-    }
-  }
-}
-
 // Runs one round on these sensor readings, and returns what the valves do. `is_last` says that the
 // log has no more rounds.
 pub fn Cluster.run_round(
@@ -140,36 +98,14 @@ pub fn Cluster.run_round(
   claim @faulty == old @faulty and @spokesman().round == (old self).spokesman().round + 1
 
   // Every honest controller's list has every honest controller's true reading.
-  claim every id in 0..4 {
-    every source in 0..4 {
-      if @faulty != id and @faulty != source { @controllers[id].list[source] == sensed[source] }
-    }
-  }
+  claim lists_honest_readings(@controllers, @faulty, sensed)
 
-  // Each honest controller hears just what the attack tells it.
-  claim every id in 0..4 {
-    if @faulty is some(liar) and liar != id {
-      @controllers[id].heard[liar] == match attack.reports.outgoing[id] {
-        :delivered => sensed[liar]
-        :lost => none
-        :replaced(lie) => if lie.round == @controllers[id].round { some(lie.reading) } else { none }
-      }
-    }
-  }
-
-  // The same goes for its relays.
-  claim every id in 0..4 {
-    if @faulty is some(liar) and liar != id {
-      @controllers[id].relays[liar] == match attack.relays.outgoing[id] {
-        :delivered => @controllers[liar].heard
-        :lost => no_readings
-        :replaced(lie) => if lie.round == @controllers[id].round { lie.heard } else { no_readings }
-      }
-    }
-  }
+  // From the faulty controller, each honest one hears just what the attack tells it.
+  claim hears_liars_reports(@controllers, @faulty, sensed, attack.reports)
+  claim hears_liars_relays(@controllers, @faulty, attack.relays)
 
   // No attack touches a message between two honest controllers.
-  claim @is_heard_truly(sensed)
+  claim is_heard_truly(@controllers, @faulty, sensed)
 
   // The attack reaches the relays and the vote too. If it didn't, the other claims would only be
   // about a liar that relays and votes honestly.
@@ -184,31 +120,14 @@ pub fn Cluster.run_round(
     if (old @faulty) is some(liar) { is_fate_of(cast[liar], attack.vote) }
   }
 
-  // Until a lockout, a quiet round adds to the count, and any other starts it again. The round in
-  // which it reaches the limit is that of the lockout.
+  // Enough quiet rounds in a row lock the faulty controller out, from the next round on.
   claim @spokesman().lockout == (old self).spokesman().lockout
-  claim if @spokesman().lockout is some(limit) and (old self).locked_out_in() is none {
-    @quiet_rounds() == if @is_quiet() { min((old self).quiet_rounds() + 1, limit) } else { 0 }
-  }
+  claim @counts_toward_lockout(old self)
+  claim @upholds_lockout(old self, sensed)
 
-  claim if (old self).locked_out_in() is none {
-    @locked_out_in()
-      == if @spokesman().lockout == @quiet_rounds() { some(@spokesman().round) } else { none }
-  }
-
-  // From the next round on, the lists have the honest readings and nothing else.
-  claim if (old self).locked_out_in() is not none {
-    @locked_out_in() == (old self).locked_out_in()
-      and @spokesman().list == honest_only(sensed, @faulty)
-  }
-
-  // Otherwise the faulty controller's entry is the value that two honest controllers heard from it,
-  // and is empty if no two heard the same.
+  // Until then, its entry is the value that two honest controllers heard from it.
   claim if @faulty is some(liar) and (old self).locked_out_in() is none {
-    every told: Temperature {
-      (@spokesman().list[liar] == told)
-        == (how_many(id => id != liar and @controllers[id].heard[liar] == told) >= 2)
-    }
+    is_majority_report(@spokesman().list[liar], @controllers, liar)
   }
 
   // There's always a median. At least two honest readings are that hot, and one is that cool.
@@ -266,21 +185,8 @@ fn exchange_reports(
     result[id] == Relay { round: nodes[id].round, heard: nodes[id].heard }
   }
 
-  claim every id in 0..4 {
-    every peer in 0..4 {
-      if faulty != id and faulty != peer { nodes[id].heard[peer] == sensed[peer] }
-    }
-  }
-
-  claim every id in 0..4 {
-    if faulty is some(liar) and liar != id {
-      nodes[id].heard[liar] == match interference.outgoing[id] {
-        :delivered => sensed[liar]
-        :lost => none
-        :replaced(lie) => if lie.round == nodes[id].round { some(lie.reading) } else { none }
-      }
-    }
-  }
+  claim hears_honest_reports(nodes, faulty, sensed)
+  claim hears_liars_reports(nodes, faulty, sensed, interference)
 
   reports = [
     nodes[0].report(sensed[0]),
@@ -326,23 +232,8 @@ fn exchange_relays(
 
   claim every id in 0..4 { nodes[id].is_moved_by_median((old nodes)[id].cook) }
   claim every id in 0..4 { result[id] == nodes[id].cook.valves(median(nodes[id].list)) }
-  claim every id in 0..4 {
-    every peer in 0..4 {
-      if faulty != id and faulty != peer and id != peer {
-        nodes[id].relays[peer] == nodes[peer].heard
-      }
-    }
-  }
-
-  claim every id in 0..4 {
-    if faulty is some(liar) and liar != id {
-      nodes[id].relays[liar] == match interference.outgoing[id] {
-        :delivered => nodes[liar].heard
-        :lost => no_readings
-        :replaced(lie) => if lie.round == nodes[id].round { lie.heard } else { no_readings }
-      }
-    }
-  }
+  claim hears_honest_relays(nodes, faulty)
+  claim hears_liars_relays(nodes, faulty, interference)
 
   inboxes = per_controller(id => deliver(relays, id, faulty, interference))
   [

@@ -3,19 +3,15 @@ part of cluster
 
 // Whether `nodes` could be this cluster's controllers after a round on these readings.
 spec fn Cluster.leads_to(self, nodes: [Controller; 4], sensed: Readings) -> Bool {
-  has_honest_readings(sensed, @faulty) and every id in 0..4 {
-    node = nodes[id]
-    node.id == id
-      and node.round == nodes[0].round
-      and node.lockout == @controllers[id].lockout
-      and node.follows_quiet_counts(@controllers[id].quiet_counts)
-      and every peer in 0..4 {
-        if @faulty != id and @faulty != peer {
-          node.heard[peer] == sensed[peer]
-            and (id == peer or node.relays[peer] == nodes[peer].heard)
-        }
-      }
-  }
+  has_honest_readings(sensed, @faulty)
+    and is_heard_truly(nodes, @faulty, sensed)
+    and every id in 0..4 {
+      node = nodes[id]
+      node.id == id
+        and node.round == nodes[0].round
+        and node.lockout == @controllers[id].lockout
+        and node.follows_quiet_counts(@controllers[id].quiet_counts)
+    }
 }
 
 // Two honest witnesses outvote whatever the liar says of a third. The liar's own witnesses are all
@@ -25,22 +21,14 @@ proof fn same_lists(cluster: Cluster, nodes: [Controller; 4], sensed: Readings) 
 
   spec faulty = cluster.faulty
   spec first = first_honest(faulty)
-  claim every id in 0..4 {
-    every source in 0..4 {
-      if faulty != id and faulty != source { nodes[id].list[source] == sensed[source] }
-    }
-  }
-
+  claim lists_honest_readings(nodes, faulty, sensed)
   claim every id in 0..4 {
     if faulty is some(liar) and liar != id { nodes[id].list[liar] == nodes[first].list[liar] }
   }
 
   claim if faulty is some(liar) {
     if cluster.locked_out_in() is none {
-      every told: Temperature {
-        (nodes[first].list[liar] == told)
-          == (how_many(id => id != liar and nodes[id].heard[liar] == told) >= 2)
-      }
+      is_majority_report(nodes[first].list[liar], nodes, liar)
     } else {
       nodes[first].list[liar] is none
     }
@@ -53,17 +41,7 @@ proof fn same_counts(cluster: Cluster, nodes: [Controller; 4], sensed: Readings)
 
   spec faulty = cluster.faulty
   spec first = first_honest(faulty)
-  claim every id in 0..4 {
-    every source in 0..4 {
-      if faulty != id and faulty != source {
-        count = nodes[id].quiet_counts[source]
-        count.locked_out_in is none and count.quiet_rounds == 0
-      }
-    }
-  } by {
-    cases faulty else 4
-  }
-
+  claim keeps_honest_peers(nodes, faulty) by { cases faulty else 4 }
   claim every id in 0..4 {
     if faulty is some(liar) and liar != id {
       earlier = cluster.controllers[first].quiet_counts[liar]

@@ -1,7 +1,7 @@
 // One cooking cycle: the sensors feed the controllers, whose votes work the cooker's valves. In a
 // replay, a log feeds them, and the valves work nothing.
 import random { Rng }
-import ./cluster { Attack, Cluster }
+import ./cluster { Attack, Cluster, is_heard_truly, lists_honest_readings }
 import ./cook { Cook, Valves, Verdict }
 import ./cooker { Cooker, Noise }
 import ./fault { Fault, Situation }
@@ -201,34 +201,15 @@ pub fn Cycle.run_round(edit self) -> Round {
   }
 
   // No fault or script touches a message between two honest controllers.
-  claim @cluster.is_heard_truly(result.sensed)
+  spec faulty = (old self).setup.culprit?.id
+  claim is_heard_truly(@cluster.controllers, faulty, result.sensed)
 
   // Every honest controller's list has what each honest sensor gave in this round.
-  spec faulty = (old self).setup.culprit?.id
-  claim every id in 0..4 {
-    every source in 0..4 {
-      if faulty != id and faulty != source {
-        @cluster.controllers[id].list[source] == result.sensed[source]
-      }
-    }
-  }
+  claim lists_honest_readings(@cluster.controllers, faulty, result.sensed)
 
-  // A lockout comes just when the count of quiet rounds in a row reaches the limit.
-  claim if @setup.lockout is some(limit) and (old self).cluster.locked_out_in() is none {
-    @cluster.quiet_rounds()
-      == if @cluster.is_quiet() { min((old self).cluster.quiet_rounds() + 1, limit) } else { 0 }
-  }
-
-  claim if (old self).cluster.locked_out_in() is none {
-    @cluster.locked_out_in()
-      == if @setup.lockout == @cluster.quiet_rounds() { some(result.number) } else { none }
-  }
-
-  // After it, the list has those readings alone.
-  claim if (old self).cluster.locked_out_in() is not none {
-    @cluster.locked_out_in() == (old self).cluster.locked_out_in()
-      and @cluster.spokesman().list == honest_only(result.sensed, faulty)
-  }
+  // Enough quiet rounds in a row bring a lockout. After it, the list has those readings alone.
+  claim @cluster.counts_toward_lockout((old self).cluster)
+  claim @cluster.upholds_lockout((old self).cluster, result.sensed)
 
   // Its median lies among those readings, and so is within the noise of the real temperature.
   claim result.agreed() is some(degrees)
