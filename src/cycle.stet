@@ -1,33 +1,20 @@
 // One cooking cycle: the sensors feed the controllers, whose votes work the cooker's valves. In a
 // replay, a log feeds them, and the valves work nothing.
+part cycle_specs
+
 import random { Rng }
 import ./cluster { Attack, Cluster, is_heard_truly, lists_honest_readings }
 import ./cook { Cook, Valves, Verdict }
-import ./cooker { Cooker, Noise }
+import ./cooker { Cooker }
 import ./fault { Fault, Situation }
-import ./logbook { Logbook }
 import ./readings {
   Id, Readings, Temperature, at_least, at_most, close_to, disagree, has_three_close, honest_only,
   median,
 }
 import ./recipe { Recipe }
-import ./rounds { RoundRange, Rounds }
+import ./rounds { RoundRange }
 import ./script { Script, follows, last_lie }
-
-// With `as_logged`, it follows the rules, and only its readings may be wrong or empty.
-pub type Conduct = as_logged | broken(Fault) | scripted(Frozen<Script>)
-
-// The faulty controller, and what's wrong with it.
-pub data Culprit { id: Id, conduct: Conduct }
-
-// In the rounds of an outage, the boiler gives no steam.
-pub data Conditions { noise: Noise, outages: List<RoundRange> = [] }
-
-// Where the readings come from. Every cycle shares one copy of a log.
-pub type Source = cooker(Conditions) | log(Frozen<Logbook>)
-
-pub data Setup { recipe: Recipe, culprit: Culprit?, source: Source, lockout: Rounds? = none }
-  where if source is :log(log) { log.faulty == culprit?.id } else { true }
+import ./setup { Setup, Source }
 
 pub data Outcome {
   verdict: Verdict,
@@ -46,32 +33,6 @@ pub data Round {
   cluster: Cluster,
   valves: Valves,
   has_steam: Bool,
-}
-
-// The honest controllers' median, and their progress at the end of the round.
-spec fn Round.agreed(self) -> Temperature? { median(@cluster.spokesman().list) }
-spec fn Round.cook(self) -> Cook { @cluster.spokesman().cook }
-
-// Whether the round's agreed median met the recipe's temperature.
-spec fn Round.is_hot(self, recipe: Recipe) -> Bool {
-  @agreed() is some(degrees) and degrees >= recipe.heat_to
-}
-
-// Whether this peer has the liar's report, and each entry of its relay, as the script says.
-spec fn Round.is_told_by_script(self, script: Script, liar: Id, peer: Id) -> Bool {
-  receiver = @cluster.controllers[peer]
-  follows(receiver.heard[liar], last_lie(script.cues, :report, peer, @number), @sensed[liar])
-    and every source in 0..4 {
-      lie = last_lie(script.cues, :relay(source), peer, @number)
-      follows(receiver.relays[liar][source], lie, @sensed[source])
-    }
-}
-
-// The cooker after this round, if nothing else touches it.
-spec fn advanced(cooker: Cooker, round: Round) -> Cooker {
-  var next = cooker
-  next.advance(round.valves, round.has_steam)
-  next
 }
 
 pub type Cycle {
@@ -269,14 +230,6 @@ pub fn Cycle.run_round(edit self) -> Round {
   Round { number, actual, sensed, cluster: @cluster, valves, has_steam }
 }
 
-fn Culprit.attack(self, now: Situation, edit rng: Rng) -> Attack {
-  match @conduct {
-    :as_logged => Attack {}
-    :broken(fault) => fault.attack(@id, now, edit rng)
-    :scripted(script) => script.attack(@id, now)
-  }
-}
-
 fn is_boiler_up(outages: [RoundRange], round: Int) -> Bool {
   not outages.any(outage => outage.first <= round <= outage.last)
 }
@@ -401,72 +354,4 @@ pub fn run_unwatched(setup: Setup, edit rng: Rng) -> Outcome {
   claim terminates
 
   run(setup, edit rng, _ => {})
-}
-
-spec fn longest_cycle(recipe: Recipe) -> Int {
-  recipe.heat_limit + recipe.hold_limit + recipe.cool_limit
-}
-
-// Whether `named` is the last of a log's cooked rounds to have no three honest readings that are
-// close, or is none if there's no such round.
-spec fn is_last_disagreement(named: Int?, source: Source, cooked: Int) -> Bool {
-  :log(log) = source else return named is none
-  cooked <= log.rounds.size
-    and (if named is some(number) {
-      1 <= number <= cooked and not has_three_close(honest_only(log.rounds[number - 1], log.faulty))
-    })
-    and every at in (named else 0)..cooked {
-      has_three_close(honest_only(log.rounds[at], log.faulty))
-    }
-}
-
-// Whether each round run so far had a median within 10.0 degrees of three honest readings.
-spec fn is_every_median_backed(setup: Setup) -> Bool {
-  every call in Cycle.run_round.calls {
-    if call.result is some(round) {
-      round.agreed() is some(degrees)
-        and close_to(honest_only(round.sensed, setup.culprit?.id), degrees) >= 3
-    }
-  }
-}
-
-// Whether each round run so far, after this one, took its median from the honest readings alone.
-spec fn is_left_out_after(number: Int, setup: Setup) -> Bool {
-  every call in Cycle.run_round.calls {
-    if call.result is some(round) and round.number > number {
-      round.agreed() == median(honest_only(round.sensed, setup.culprit?.id))
-    }
-  }
-}
-
-// Whether the faulty controller was quiet in each of the `length` rounds that end with this one.
-spec fn ends_quiet_run(number: Int, length: Int) -> Bool {
-  every at in number - length..number { was_quiet(at) }
-}
-
-// Whether the round at this position, counting from 0, has been run and was quiet.
-spec fn was_quiet(at: Int) -> Bool {
-  0 <= at < Cycle.run_round.calls.size
-    and Cycle.run_round.calls[at].result is some(round)
-    and round.cluster.is_quiet()
-}
-
-// The rounds run so far whose median met the recipe's temperature.
-spec fn rounds_agreed_hot(recipe: Recipe) -> Int {
-  Cycle.run_round.calls.count(call => call.result is some(round) and round.is_hot(recipe))
-}
-
-// The rounds run so far in which the cooker itself met that temperature, to within the noise. In a
-// replay, they're those in which the log has two honest readings that met it.
-spec fn rounds_really_hot(setup: Setup) -> Int {
-  Cycle.run_round.calls.count(call => call.result is some(round) and round.is_really_hot(setup))
-}
-
-spec fn Round.is_really_hot(self, setup: Setup) -> Bool {
-  match setup.source {
-    :cooker(conditions) =>
-      @actual is some(actual) and actual + conditions.noise >= setup.recipe.heat_to
-    :log(log) => log.rounds.get(@number - 1) is some(logged)
-      and at_least(honest_only(logged, setup.culprit?.id), setup.recipe.heat_to) >= 2
-  }
 }

@@ -1,6 +1,9 @@
+import ./cooker { Noise }
 import ./logbook
 import ./readings { letters, per_controller }
+import ./rounds { Rounds }
 import ./samples { Tenths, quick, tuna }
+import ./setup { Conditions, Conduct, Culprit }
 
 const healthy = Setup { recipe: tuna, culprit: none, source: :cooker(Conditions { noise: 0.0 }) }
 

@@ -1,8 +1,9 @@
 // The text that the command prints.
 import ./controller { Controller }
 import ./cook { Flag, Verdict }
-import ./cycle { Conduct, Outcome, Round, Setup }
+import ./cycle { Outcome, Round }
 import ./readings { Id, Readings, Temperature, letters, median }
+import ./setup { Conduct, Setup }
 
 const ids: [Id; 4] = [0, 1, 2, 3]
 

@@ -2,13 +2,13 @@
 import cli
 import random { Rng }
 import ./cooker { Noise }
-import ./cycle { Conditions, Conduct, Culprit, Setup, Source }
 import ./fault { Fault }
 import ./logbook { Logbook }
 import ./readings { Id, letters }
 import ./recipe { Recipe }
 import ./rounds { RoundRange, Rounds }
 import ./script { Script }
+import ./setup { Conditions, Conduct, Culprit, Setup, Source }
 import ./syntax { read_letter, read_range, read_rounds }
 
 const default_noise: Noise = 0.5
