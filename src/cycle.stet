@@ -1,5 +1,5 @@
-// One cooking cycle: the sensors feed the controllers, whose votes work the cooker's valves. In a
-// replay, a log feeds them, and the valves work nothing.
+// One cooking cycle: in each round the feed gives the controllers their readings, the fault attacks
+// their messages, and their votes set the valves.
 part cycle_specs
 
 import random { Rng }
@@ -7,14 +7,13 @@ import ./cluster { Attack, Cluster, is_heard_truly, lists_honest_readings }
 import ./cook { Cook, Valves, Verdict }
 import ./cooker { Cooker }
 import ./fault { Fault, Situation }
+import ./feed { CookerState, Feed }
 import ./readings {
-  Id, Readings, Temperature, at_least, at_most, close_to, disagree, has_three_close, honest_only,
-  median,
+  Id, Readings, Temperature, at_least, at_most, close_to, has_three_close, honest_only, median,
 }
 import ./recipe { Recipe }
-import ./rounds { RoundRange }
 import ./script { Script, follows, last_lie }
-import ./setup { Setup, Source }
+import ./setup { Culprit, Setup, Source }
 
 pub data Outcome {
   verdict: Verdict,
@@ -24,28 +23,29 @@ pub data Outcome {
   disagreed_in: Int?,   // the last round of a replay in which the honest readings disagreed
 }
 
-// A round that has just ended. `actual` is the cooker's temperature when its sensors were read,
-// which a replay doesn't know.
+// A round that has just ended.
 pub data Round {
   number: Int,
-  actual: Temperature?,
   sensed: Readings,
   cluster: Cluster,
   valves: Valves,
-  has_steam: Bool,
+  cooker: CookerState?,  // none in a replay
 }
 
 pub type Cycle {
-  pub readonly setup: Setup,
-  pub readonly cluster: Cluster,
-  cooker: Cooker,
+  // The code works from the feed, the cluster and the culprit, which the claims below tie to this.
+  setup: ProofOnly<Setup>,
+
+  feed: Feed,
+  cluster: Cluster,
+  culprit: Culprit?,
   sensed_before: Readings? = none,
-  disagreed_in: Int? = none,
 
   // The fault has its own generator, so that choosing another fault doesn't change the noise.
-  noise_rng: Rng,
   fault_rng: Rng,
 }
+  claim identical(@feed.source(), @setup.source)
+  claim identical(@culprit, @setup.culprit)
   claim @cluster.faulty == @setup.culprit?.id
   claim @cluster.spokesman().cook.recipe == @setup.recipe
   claim @cluster.spokesman().lockout == @setup.lockout
@@ -60,11 +60,13 @@ pub fn Cycle.new(setup: Setup, edit rng: Rng) -> Cycle {
   claim result.setup == setup and result.rounds() == 0
   claim result.cluster.locked_out_in() is none and result.cluster.quiet_rounds() == 0
 
+  // A replay has no noise, but it draws this too. Otherwise a seed would give it other faults.
+  noise_rng = random.new(rng.next())
   Cycle {
-    setup,
+    setup: proof_only(setup),
+    feed: Feed.new(setup.source, noise_rng),
     cluster: Cluster(setup.recipe, setup.culprit?.id, setup.lockout),
-    cooker: Cooker(),
-    noise_rng: random.new(rng.next()),
+    culprit: setup.culprit,
     fault_rng: random.new(rng.next()),
   }
 }
@@ -98,7 +100,7 @@ pub fn Cycle.outcome(self) -> Outcome? {
     round: cook.rounds,
     held: cook.held,
     locked_out_in: @cluster.locked_out_in(),
-    disagreed_in: @disagreed_in,
+    disagreed_in: @feed.disagreed_in(),
   }
 }
 
@@ -109,10 +111,10 @@ pub fn Cycle.run_round(edit self) -> Round {
   claim result.number == @rounds() and result.cluster == @cluster
 
   // The sensors are read once, as the round starts, with the chosen noise.
-  claim if @setup.source is :cooker(_) {
+  claim if (old self).feed is :cooker(earlier_toy) {
     Cooker.sense.calls.size == 1
       and Cooker.sense returned result.sensed
-      and result.actual == (old self).cooker.temperature()
+      and result.cooker?.actual == earlier_toy.cooker.temperature()
   }
 
   claim before Cooker.sense(_, noise) {
@@ -123,17 +125,16 @@ pub fn Cycle.run_round(edit self) -> Round {
   claim if @setup.source is :log(log) {
     1 <= result.number <= log.rounds.size
       and result.sensed == log.rounds[result.number - 1]
-      and result.actual is none
-      and result.has_steam
+      and result.cooker is none
   }
 
   // Only a log's readings are said to disagree.
-  claim @disagreed_in
+  claim @feed.disagreed_in()
     == if @setup.source is :log(log)
         and not has_three_close(honest_only(result.sensed, log.faulty)) {
           some(result.number)
         } else {
-          old @disagreed_in
+          (old self).feed.disagreed_in()
         }
 
   // The controllers face the attack that the chosen fault makes in this round.
@@ -179,8 +180,8 @@ pub fn Cycle.run_round(edit self) -> Round {
 
   claim if @setup.source is :cooker(conditions) {
     result.agreed() is some(degrees)
-      and result.actual is some(actual)
-      and actual - conditions.noise <= degrees <= actual + conditions.noise
+      and result.cooker is some(state)
+      and state.actual - conditions.noise <= degrees <= state.actual + conditions.noise
   }
 
   // That median alone moves the recipe on, earns hold time and sets the valves.
@@ -194,44 +195,32 @@ pub fn Cycle.run_round(edit self) -> Round {
   claim if result.cook().verdict is not none { result.valves == :shut }
 
   // The cooker gets those valves, and has steam unless an outage covers this round.
-  claim if @setup.source is :cooker(conditions) {
-    Cooker.advance.calls.size == 1
-      and Cooker.advance(_, result.valves, result.has_steam) called
-      and identical(@cooker, advanced((old self).cooker, result))
-      and result.has_steam == every outage in conditions.outages {
-        result.number < outage.first or result.number > outage.last
+  claim if (old self).feed is :cooker(earlier_toy) {
+    result.cooker is some(state)
+      and @feed is :cooker(toy)
+      and Cooker.advance.calls.size == 1
+      and Cooker.advance(_, result.valves, state.has_steam) called
+      and identical(toy.cooker, advanced(earlier_toy.cooker, result.valves, state.has_steam))
+      and state.has_steam == every outage in earlier_toy.conditions.outages {
+        result.number < outage.rounds.first or result.number > outage.rounds.last
       }
   }
 
   number = @rounds() + 1
-  actual = if @setup.source is :cooker(_) { some(@cooker.temperature()) } else { none }
-  sensed = match @setup.source {
-    :cooker(conditions) => @cooker.sense(conditions.noise, edit @noise_rng)
-    :log(log) => log.rounds[number - 1]
+  start = @feed.start_round(number)
+  prove start.is_last == is_end_of_log
+  prove if @setup.source is :log(log) { @feed is :log(replay) and replay.log.faulty == log.faulty }
+  now = Situation { round: number, sensed: start.sensed, sensed_before: @sensed_before }
+  attack = if @culprit is some(culprit) { culprit.attack(now, edit @fault_rng) } else { Attack {} }
+
+  valves = @cluster.run_round(start.sensed, attack, start.is_last)
+  prove if @setup.culprit is some(liar) and liar.conduct is :scripted(script) {
+    attack == script.attack(liar.id, now)
   }
 
-  is_last = @setup.source is :log(log) and number == log.rounds.size
-  now = Situation { round: number, sensed, sensed_before: @sensed_before }
-  attack = if @setup.culprit is some(culprit) {
-    culprit.attack(now, edit @fault_rng)
-  } else {
-    Attack {}
-  }
-
-  valves = @cluster.run_round(sensed, attack, is_last)
-  var has_steam = true
-  if @setup.source is :cooker(conditions) {
-    has_steam = is_boiler_up(conditions.outages, number)
-    @cooker.advance(valves, has_steam)
-  }
-
-  if @setup.source is :log(log) and disagree(sensed, log.faulty) { @disagreed_in = number }
-  @sensed_before = sensed
-  Round { number, actual, sensed, cluster: @cluster, valves, has_steam }
-}
-
-fn is_boiler_up(outages: [RoundRange], round: Int) -> Bool {
-  not outages.any(outage => outage.first <= round <= outage.last)
+  @feed.end_round(start, valves)
+  @sensed_before = start.sensed
+  Round { number, sensed: start.sensed, cluster: @cluster, valves, cooker: start.cooker }
 }
 
 // Runs rounds until there's a verdict, and shows each one to `watch`.
@@ -309,8 +298,8 @@ pub fn run(setup: Setup, edit rng: Rng, watch: fn(Round)) -> Outcome {
     invariant cycle.cluster.spokesman().cook.held <= rounds_really_hot(setup)
     invariant if setup.source is :log(log) { cycle.rounds() <= log.rounds.size }
     invariant if cycle.outcome() is not none { cycle.rounds() >= 1 }
-    invariant is_last_disagreement(cycle.disagreed_in, setup.source, cycle.rounds())
-    invariant if setup.source is :log(_) and cycle.disagreed_in is none {
+    invariant is_last_disagreement(cycle.feed.disagreed_in(), setup.source, cycle.rounds())
+    invariant if setup.source is :log(_) and cycle.feed.disagreed_in() is none {
       is_every_median_backed(setup)
     }
 

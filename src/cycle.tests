@@ -1,13 +1,14 @@
 import ./cooker { Noise }
 import ./logbook
+import ./outage { Outage }
 import ./readings { letters, per_controller }
 import ./rounds { Rounds }
-import ./samples { Tenths, quick, tuna }
-import ./setup { Conditions, Conduct, Culprit }
+import ./samples { Tenths, quick, steam_out, tuna }
+import ./setup { Conditions, Conduct }
 
-const healthy = Setup { recipe: tuna, culprit: none, source: :cooker(Conditions { noise: 0.0 }) }
+const healthy = Setup { recipe: tuna, culprit: none, source: toy(0.0) }
 
-fn toy(noise: Noise, outages: List<RoundRange> = []) -> Source {
+fn toy(noise: Noise, outages: List<Outage> = []) -> Source {
   :cooker(Conditions { noise, outages })
 }
 
@@ -53,7 +54,7 @@ fn ending(setup: Setup, seed: Int = 1) -> (Verdict, Int, Int) {
 }
 
 fn actual(round: Round) -> Temperature {
-  round.actual else panic("the toy cooker has a temperature")
+  round.cooker?.actual else panic("the toy cooker has a temperature")
 }
 
 // From 20 degrees, 135 - 115 * 0.9^n first reaches 116 at n = 18, which round 19 reads. The hold
@@ -71,14 +72,13 @@ test "with ordinary noise, no fault spoils a good batch" (drawn: Drawn, seed: In
 }
 
 test "a short outage delays the batch" {
-  (verdict, round, held) =
-    ending(Setup { ..healthy, source: toy(0.0, [RoundRange { first: 30, last: 37 }]) })
+  (verdict, round, held) = ending(Setup { ..healthy, source: toy(0.0, [steam_out(30, 37)]) })
   expect verdict == :passed and round > 94 and held == 55
 }
 
 test "no fault hides a long outage" (drawn: Drawn?, seed: Int) {
   culprit = drawn.map(liar => liar.culprit())
-  setup = Setup { ..healthy, culprit, source: toy(0.5, [RoundRange { first: 30, last: 50 }]) }
+  setup = Setup { ..healthy, culprit, source: toy(0.5, [steam_out(30, 50)]) }
   expect ending(setup, seed).0 == :flagged(:held_too_little)
 }
 
@@ -103,18 +103,13 @@ test "noisy sensors can pass a recipe that's just beyond the cooker" {
   expect ending(Setup { ..healthy, recipe, source: toy(0.1) }).0 == :flagged(:heated_too_slowly)
 }
 
-test "an outage includes its first and last rounds" {
-  outages = [RoundRange { first: 6, last: 6 }, RoundRange { first: 2, last: 3 }]
-  expect [1, 2, 3, 4, 5, 6, 7].filter(round => is_boiler_up(outages, round)) == [1, 4, 5, 7]
-}
-
 test "hold time is earned only while the cooker is really hot, to within the noise" (
   drawn: Drawn?,
   noise: Noise,
   seed: Int,
 ) {
   culprit = drawn.map(liar => liar.culprit())
-  setup = Setup { ..healthy, culprit, source: toy(noise, [RoundRange { first: 30, last: 37 }]) }
+  setup = Setup { ..healthy, culprit, source: toy(noise, [steam_out(30, 37)]) }
   var rng = random.new(seed), held = 0
   _ = run(setup, edit rng, round => {
     if round.cluster.spokesman().cook.held > held { expect actual(round) + noise >= 116.0 }
@@ -234,7 +229,7 @@ test "a replay's lists have each round's honest readings, whatever the fault" (
   expect rounds.size <= logged.size and rounds.last()?.valves == :shut
   for at, round in rounds {
     list = round.cluster.spokesman().list
-    expect round.actual is none
+    expect round.cooker is none
     for id in 0..4 {
       is_true = id != culprit.id or match culprit.conduct {
         :as_logged => true

@@ -20,10 +20,10 @@ spec fn Round.is_told_by_script(self, script: Script, liar: Id, peer: Id) -> Boo
     }
 }
 
-// The cooker after this round, if nothing else touches it.
-spec fn advanced(cooker: Cooker, round: Round) -> Cooker {
+// The cooker after one round, if nothing else touches it.
+spec fn advanced(cooker: Cooker, valves: Valves, has_steam: Bool) -> Cooker {
   var next = cooker
-  next.advance(round.valves, round.has_steam)
+  next.advance(valves, has_steam)
   next
 }
 
@@ -89,7 +89,7 @@ spec fn rounds_really_hot(setup: Setup) -> Int {
 spec fn Round.is_really_hot(self, setup: Setup) -> Bool {
   match setup.source {
     :cooker(conditions) =>
-      @actual is some(actual) and actual + conditions.noise >= setup.recipe.heat_to
+      @cooker is some(state) and state.actual + conditions.noise >= setup.recipe.heat_to
     :log(log) => log.rounds.get(@number - 1) is some(logged)
       and at_least(honest_only(logged, setup.culprit?.id), setup.recipe.heat_to) >= 2
   }

@@ -72,9 +72,9 @@ pub fn trace_line(round: Round) -> Text {
   Controller { list, cook, .. } = round.cluster.spokesman()
   number = "{round.number}".pad_start(5)
   temperatures =
-    temperature_column(round.actual) + list_columns(list) + temperature_column(median(list))
+    temperature_column(round.cooker?.actual) + list_columns(list) + temperature_column(median(list))
   stage = if cook.verdict is none { cook.stage.name } else { "done" }
-  outage = if round.has_steam { "" } else { " (outage)" }
+  outage = if round.cooker is some(state) and not state.has_steam { " (outage)" } else { "" }
   "{number}{temperatures}{column("{cook.held}")}  {stage.pad_end(7)}  {round.valves.name}{outage}"
 }
 

@@ -1,4 +1,5 @@
 import ./cluster { Attack, Cluster }
+import ./feed { CookerState }
 import ./network { Interference }
 import ./samples { replaced_relay, replaced_report, tuna }
 
@@ -29,7 +30,8 @@ fn disputed_round() -> Round {
 
   var cluster = Cluster(tuna, 0)
   valves = cluster.run_round(sensed, attack)
-  Round { number: 1, actual: 115.8, sensed, cluster, valves, has_steam: true }
+  cooker = CookerState { actual: 115.8, has_steam: true }
+  Round { number: 1, sensed, cluster, valves, cooker }
 }
 
 test "a trace shows the honest controllers' list, median and stage" {

@@ -4,12 +4,13 @@ import random { Rng }
 import ./cooker { Noise }
 import ./fault { Fault }
 import ./logbook { Logbook }
+import ./outage { Outage }
 import ./readings { Id, letters }
 import ./recipe { Recipe }
-import ./rounds { RoundRange, Rounds }
+import ./rounds { Rounds }
 import ./script { Script }
 import ./setup { Conditions, Conduct, Culprit, Setup, Source }
-import ./syntax { read_letter, read_range, read_rounds }
+import ./syntax { read_letter }
 
 const default_noise: Noise = 0.5
 
@@ -25,22 +26,6 @@ pub Letter is FromText {
   misfit = "must be A, B, C or D"
 
   fn read(text: Str) -> Letter? { Letter { id: try read_letter(text) } }
-}
-
-pub data Outage { rounds: RoundRange }
-
-pub Outage is Shown {
-  fn text(self) -> Text { "{@rounds.first}-{@rounds.last}" }
-}
-
-pub Outage is FromText {
-  misfit = "must be a first and a last round, such as 30-37"
-
-  // Unlike a script's range, it needs both of its ends, and each may have a plus sign.
-  fn read(text: Str) -> Outage? {
-    if not text.has('-') { return none }
-    Outage { rounds: try read_range(text, read_rounds) }
-  }
 }
 
 // Simulates four controllers, one of them faulty, and prints each cooking cycle's verdict.
@@ -92,9 +77,8 @@ pub fn Options.setup(self, inputs: Inputs, edit rng: Rng) -> Setup {
   proved require @fits(inputs)
   claim result.recipe == inputs.recipe and result.lockout == @lockout
   claim match result.source {
-    :cooker(conditions) => @log is none
-      and conditions.noise == (@noise else 0.5)
-      and conditions.outages == @outages.map(outage => outage.rounds)
+    :cooker(conditions) =>
+      @log is none and conditions.noise == (@noise else 0.5) and conditions.outages == @outages
     :log(log) => inputs.log == log
   }
 
@@ -117,8 +101,7 @@ pub fn Options.setup(self, inputs: Inputs, edit rng: Rng) -> Setup {
   source: Source = if inputs.log is some(log) {
     :log(log)
   } else {
-    outages = @outages.map(outage => outage.rounds)
-    :cooker(Conditions { noise: @noise else default_noise, outages })
+    :cooker(Conditions { noise: @noise else default_noise, outages: @outages })
   }
 
   culprit = id.map(liar => Culprit { id: liar, conduct })

@@ -1,8 +1,10 @@
 // The recipes and helpers that several modules' tests share.
 import ./controller { Relay, Report }
 import ./network { Fate }
+import ./outage { Outage }
 import ./readings { Readings, Temperature }
 import ./recipe { Recipe }
+import ./rounds { RoundRange, Rounds }
 
 pub const tuna = Recipe {
   heat_to: 116.0,
@@ -29,6 +31,10 @@ pub fn recipe_text(recipe: Recipe) -> Text {
     hold for {recipe.hold_for} rounds within {recipe.hold_limit} rounds
     cool to {recipe.cool_to} within {recipe.cool_limit} rounds
     """
+}
+
+pub fn steam_out(first: Rounds, last: Rounds) -> Outage {
+  Outage { rounds: RoundRange { first, last } }
 }
 
 // The degrees that a log or a script may have, in tenths.

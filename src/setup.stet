@@ -4,9 +4,10 @@ import ./cluster { Attack }
 import ./cooker { Noise }
 import ./fault { Fault, Situation }
 import ./logbook { Logbook }
+import ./outage { Outage }
 import ./readings { Id }
 import ./recipe { Recipe }
-import ./rounds { RoundRange, Rounds }
+import ./rounds { Rounds }
 import ./script { Script }
 
 // With `as_logged`, it follows the rules, and only its readings may be wrong or empty.
@@ -23,8 +24,7 @@ pub fn Culprit.attack(self, now: Situation, edit rng: Rng) -> Attack {
   }
 }
 
-// In the rounds of an outage, the boiler gives no steam.
-pub data Conditions { noise: Noise, outages: List<RoundRange> = [] }
+pub data Conditions { noise: Noise, outages: List<Outage> = [] }
 
 // Where the readings come from. Every cycle shares one copy of a log.
 pub type Source = cooker(Conditions) | log(Frozen<Logbook>)
