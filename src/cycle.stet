@@ -12,6 +12,7 @@ import ./readings {
   Id, Readings, Temperature, at_least, at_most, close_to, has_three_close, honest_only, median,
 }
 import ./recipe { Recipe }
+import ./rounds { Rounds }
 import ./script { Script, follows, last_lie }
 import ./setup { Culprit, Setup, Source }
 
@@ -268,68 +269,60 @@ pub fn run(setup: Setup, edit rng: Rng, watch: fn(Round)) -> Outcome {
   // Once a controller is locked out, every later median is that of the honest readings alone.
   claim last Cycle.run_round returned final
     and result.locked_out_in == final.cluster.locked_out_in()
-  claim if result.locked_out_in is some(number) {
-    1 <= number <= result.round and is_left_out_after(number, setup)
-  }
+  claim stays_out(result.locked_out_in, setup, result.round)
 
   // Nobody is locked out unless that was asked for, and it had just been quiet for that many rounds
   // in a row. So one whose reports all arrive in time never is.
-  claim if result.locked_out_in is some(number) {
-    setup.lockout is some(limit) and ends_quiet_run(number, limit)
-  }
+  claim is_lockout_earned(result.locked_out_in, setup.lockout)
 
   // No controller is quiet for that long without being locked out, in that round or before it.
-  claim if setup.lockout is some(limit) {
-    every number in 1..=result.round {
-      if ends_quiet_run(number, limit) { result.locked_out_in is some(out) and out <= number }
-    }
-  }
+  claim is_no_lockout_overdue(result.locked_out_in, setup.lockout, result.round)
 
   var cycle = Cycle(setup, edit rng)
   loop {
+    // Every round has the same setup, and is counted once.
     invariant cycle.setup == setup and cycle.rounds() == Cycle.run_round.calls.size
+
+    // The verdict is that of the latest round, which shut the valves.
     invariant if cycle.outcome() is not none {
       last Cycle.run_round returned final
         and final.valves == :shut
         and final.cluster == cycle.cluster
     }
 
+    // Each round of hold time had a hot median, and was really hot.
     invariant cycle.cluster.spokesman().cook.held <= rounds_agreed_hot(setup.recipe)
     invariant cycle.cluster.spokesman().cook.held <= rounds_really_hot(setup)
+
+    // A replay's verdict comes in a round that its log has.
     invariant if setup.source is :log(log) { cycle.rounds() <= log.rounds.size }
     invariant if cycle.outcome() is not none { cycle.rounds() >= 1 }
+
+    // A replay names its last disagreement so far. Until it has one, every median is backed.
     invariant is_last_disagreement(cycle.feed.disagreed_in(), setup.source, cycle.rounds())
     invariant if setup.source is :log(_) and cycle.feed.disagreed_in() is none {
       is_every_median_backed(setup)
     }
 
+    // A locked-out controller stays out. That's true as its lockout comes, since no round that has
+    // been run is later than that one.
+    invariant stays_out(cycle.cluster.locked_out_in(), setup, cycle.rounds())
     invariant every call in Cycle.run_round.calls {
       if call.result is some(round) { round.number <= cycle.rounds() }
     }
 
-    invariant if cycle.cluster.locked_out_in() is some(number) {
-      1 <= number <= cycle.rounds()
-        and is_left_out_after(number, setup)
-        and setup.lockout is some(limit)
-        and ends_quiet_run(number, limit)
-    }
-
-    // Until then, the count is the length of the latest run of quiet rounds, and none was too long.
+    // A lockout comes after enough quiet rounds in a row, and never otherwise. Until then, the
+    // count is the length of the latest run of quiet rounds.
+    invariant is_lockout_earned(cycle.cluster.locked_out_in(), setup.lockout)
+    invariant is_no_lockout_overdue(cycle.cluster.locked_out_in(), setup.lockout, cycle.rounds())
     invariant if setup.lockout is some(limit) and cycle.cluster.locked_out_in() is none {
       count = cycle.cluster.quiet_rounds()
       0 <= count < limit
         and ends_quiet_run(cycle.rounds(), count)
-        and not was_quiet(cycle.rounds() - count - 1)
+        and not was_quiet(cycle.rounds() - count)
     }
 
-    invariant if setup.lockout is some(limit) {
-      every number in 1..=cycle.rounds() {
-        if ends_quiet_run(number, limit) {
-          cycle.cluster.locked_out_in() is some(out) and out <= number
-        }
-      }
-    }
-
+    // Every cycle ends within its recipe's limits.
     decreases longest_cycle(setup.recipe) - cycle.rounds()
 
     if cycle.outcome() is some(outcome) { return outcome }

@@ -1,4 +1,4 @@
-// The terms that the claims about a cycle go by. None of this is built.
+// The terms that the claims about a cycle go by. None of this is built. Rounds count from 1.
 part of cycle
 
 // The honest controllers' median, and their progress at the end of the round.
@@ -54,24 +54,41 @@ spec fn is_every_median_backed(setup: Setup) -> Bool {
   }
 }
 
-// Whether each round run so far, after this one, took its median from the honest readings alone.
-spec fn is_left_out_after(number: Int, setup: Setup) -> Bool {
-  every call in Cycle.run_round.calls {
-    if call.result is some(round) and round.number > number {
-      round.agreed() == median(honest_only(round.sensed, setup.culprit?.id))
+// Whether any lockout came in one of the cooked rounds, and each round after it took its median
+// from the honest readings alone.
+spec fn stays_out(locked_out_in: Int?, setup: Setup, cooked: Int) -> Bool {
+  if locked_out_in is some(number) {
+    1 <= number <= cooked and every call in Cycle.run_round.calls {
+      if call.result is some(round) and round.number > number {
+        round.agreed() == median(honest_only(round.sensed, setup.culprit?.id))
+      }
+    }
+  }
+}
+
+// Whether any lockout was asked for, and came in a round that ended that many quiet ones in a row.
+spec fn is_lockout_earned(locked_out_in: Int?, lockout: Rounds?) -> Bool {
+  if locked_out_in is some(number) { lockout is some(limit) and ends_quiet_run(number, limit) }
+}
+
+// Whether there was a lockout by the end of each long enough run of quiet rounds.
+spec fn is_no_lockout_overdue(locked_out_in: Int?, lockout: Rounds?, cooked: Int) -> Bool {
+  if lockout is some(limit) {
+    every number in 1..=cooked {
+      if ends_quiet_run(number, limit) { locked_out_in is some(out) and out <= number }
     }
   }
 }
 
 // Whether the faulty controller was quiet in each of the `length` rounds that end with this one.
 spec fn ends_quiet_run(number: Int, length: Int) -> Bool {
-  every at in number - length..number { was_quiet(at) }
+  every earlier in number - length + 1..=number { was_quiet(earlier) }
 }
 
-// Whether the round at this position, counting from 0, has been run and was quiet.
-spec fn was_quiet(at: Int) -> Bool {
-  0 <= at < Cycle.run_round.calls.size
-    and Cycle.run_round.calls[at].result is some(round)
+// Whether this round has been run, and was quiet.
+spec fn was_quiet(number: Int) -> Bool {
+  1 <= number <= Cycle.run_round.calls.size
+    and Cycle.run_round.calls[number - 1].result is some(round)
     and round.cluster.is_quiet()
 }
 
