@@ -36,7 +36,8 @@ These are the rules that neither SPEC.md nor README.md gives.
 ### The faulty controller
 - Its own view is never shown, and changes only its own vote. It flags the batch if its list has
   fewer than three entries, and a `lossy` one may lock out honest peers whose messages it loses.
-- A `late` controller with an empty reading has no report to deliver in the next round.
+- No fault sends a report in a round that has no reading. A `late` controller then has none to deliver
+  in the next round either.
 - A scripted controller hears everything, and votes on the valves by the rules. An empty script is
   allowed. So is `relay A to A`, which changes no list, since A takes its own reading from its sensor.
 - The result of `adds`, or of a `hot` or `cold` fault, may be outside the range of degrees that a
@@ -44,9 +45,10 @@ These are the rules that neither SPEC.md nor README.md gives.
 - An empty entry in the list doesn't make a round quiet, since conflicting reports can empty it too.
 
 ### Options and output
-- An option that takes a value can't be repeated, apart from `--outage`. A flag can.
-- `--healthy` can go with `--log` or `--lockout`. In a replay, the seed only changes what a random
-  fault does.
+- An option that takes a value can't be repeated, apart from `--outage`. Repeating `--trace` or
+  `--healthy` changes nothing.
+- `--healthy` is allowed with `--log`, and `--lockout` with `--healthy`. Neither changes anything there.
+- In a replay, the seed only changes what a random fault does.
 - `--explain` prints nothing for a round that the cycle doesn't reach.
 - In a file or a pipe, `--trace` is buffered until its cycle ends or the buffer fills. So a run that's
   killed may lose the last trace lines of its unfinished cycle.

@@ -1,19 +1,13 @@
 # Four Controllers, One Cook
 
-`cook` simulates four redundant controllers on a cannery's pressure cooker. One of them is faulty,
-and may tell each peer a different temperature. The other three still reach the same verdict on
-every batch, in the same round.
-
-In each round, every controller:
-1. reports its sensor's reading to its peers,
-2. relays the readings that it heard by the deadline,
-3. takes the majority of three accounts of each peer's reading, to build the common list, and
-4. feeds that list's median to the recipe, and votes for steam, water or neither.
-
-A valve opens on three votes. The cooker is a toy model, and says nothing about real food safety.
+`cook` is for engineers who are studying redundant controllers. It simulates four of them on a
+cannery's pressure cooker, and prints whether each batch passed or was flagged. One controller is
+faulty, and may tell each peer a different temperature. The other three still reach the same verdict
+on every batch, in the same round. The cooker is a toy model, and says nothing about real food safety.
 
 ## Running it
-Build it with `stet build -o tmp/cook`. Then:
+Build it with `stet build -o tmp/cook`, and give it a recipe. This cooks three batches, and draws a
+faulty controller and a fault for each:
 
     $ tmp/cook recipes/tuna.txt --cycles 3
     cycle 1: PASSED by A C D in round 94, held 55 of 55; B was two-faced
@@ -21,15 +15,18 @@ Build it with `stet build -o tmp/cook`. Then:
     cycle 3: PASSED by A C D in round 94, held 55 of 55; B was a round late
     3 passed, 0 flagged
 
+Each line has the verdict, the honest controllers that gave it, its round, the rounds of hold time that
+the batch got and needed, and the fault. You can also choose the fault, and cut off the steam:
+
     $ tmp/cook recipes/tuna.txt --faulty C --fault two-faced --outage 30-50
     cycle 1: FLAGGED (too little hold time) by A B D in round 84, held 48 of 55; C was two-faced
 
 | Option | What it does |
 |-|-|
-| `--cycles N`, `--seed N` | Cooks N batches. The same seed gives the same run. Both are 1 by default. |
+| `--cycles N`, `--seed N` | Cooks N batches. The same seed gives the same run, and the same noise for every fault or script. Both are 1 by default. |
 | `--faulty LETTER`, `--fault NAME` | Chooses the faulty controller and its fault. One that's left out is drawn for each cycle. |
 | `--healthy` | Makes no controller faulty. |
-| `--noise DEGREES` | The most that a sensor is off by, from 0 to 100. It's 0.5 by default. |
+| `--noise DEGREES` | Sets the most that a sensor is off by, from 0 to 100. It's 0.5 by default. |
 | `--outage FIRST-LAST` | Cuts the steam for these rounds. It can be repeated. |
 | `--log FILE` | Replays a batch's logged readings, in place of the cooker and its sensors. |
 | `--script FILE` | Says what the faulty controller sends, in place of a fault. |
@@ -49,6 +46,20 @@ Build it with `stet build -o tmp/cook`. Then:
 It exits with 0 whatever the verdicts, and with 2 for a bad option, recipe, log or script. Each
 verdict is written as its cycle ends. If it can't be, the run stops there, with 141 if the reader has
 gone away and otherwise with 101.
+
+## How the controllers agree
+In each round, every controller:
+1. reports its sensor's reading to its peers,
+2. relays the readings that it heard by the deadline,
+3. takes the majority of three accounts of each peer's reading, to build the common list, and
+4. feeds that list's median to the recipe, and votes for steam, water or neither.
+
+A message from another round is ignored. The faulty controller's entry in the list is the value that two
+honest controllers heard from it, and is empty if no two heard the same.
+
+A valve opens on three votes and no fewer. The controllers ask for water while cooling, and before that
+for steam while the median is less than 1.5 degrees above the recipe's temperature. A cycle stops at its
+verdict, with the valves shut.
 
 ## Recipes
 A recipe has these three lines, in this order. Degrees are Celsius, with at most one decimal place.
@@ -153,79 +164,45 @@ The relays tell each peer who had no report, so all three keep the same count, a
 out together. One that goes quiet to just one peer at a time stays in.
 
 ## What's proved
-The proofs cover the cooking, from the files as they were read to each cycle's result. Reading the
-files and putting that result into words are only tested.
-
-**In any round,** for every recipe and lockout, any sensor readings, and anything that one faulty
+These three promises are proved for every recipe, any sensor readings, and anything that one faulty
 controller sends or fails to send, not just for the faults above:
-- The network never loses or changes a message between two honest controllers (src/network.stet).
-- The faulty controller's lies and lost messages really reach the others, whether they're reports,
-  relays or votes. So the rules below don't hold by ignoring the fault (src/cluster.stet).
-- A controller ignores a report or a relay from another round (src/controller.stet).
-- The honest controllers' lists are identical, and have each honest controller's true reading in its
-  place. They agree on the stage, the hold time, the verdict and any lockout too (src/cluster.stet).
-- The faulty controller's entry is the value that two honest controllers heard from it. It's empty if
-  no two heard the same, and in every round after a lockout (src/cluster.stet).
-- The honest controllers keep the same count of the faulty one's quiet rounds, and none of them ever
-  locks out another (src/cluster.stet).
-- The list always has a median, so no honest controller flags a batch for too few readings. The faulty
-  controller can move the median, but never outside the honest readings (src/cluster.stet).
-- Hold time counts just those rounds of the hold whose median meets the recipe's temperature
-  (src/cook.stet). It never exceeds the number of rounds in which two honest sensors met that
-  temperature (src/cluster.stet).
-- A batch passes only with all of its hold time and a cool enough median. It's flagged only when a
-  stage has used all of its rounds, or its log ends with no verdict, and the reason says which
-  (src/cook.stet).
-- A valve opens on three votes and no fewer, and does what the honest controllers ask
-  (src/cluster.stet). They ask for water while cooling, for steam before that while the median is
-  less than 1.5 degrees above the recipe's temperature, and for neither once there's a verdict
-  (src/cook.stet).
+1. **The honest controllers hold identical lists,** which have each one's true reading in its place.
+2. **Hold time counts only the rounds whose agreed median meets the recipe's temperature,** and no batch
+   passes without all of its hold time.
+3. **All honest controllers pass or flag the batch in the same round.**
 
-**In any cycle,** for every recipe, seed, noise, outage, fault, log, script and lockout (src/cycle.stet):
-- The chosen fault, if there is one, acts in every round. No fault sends a report in a round that it
-  has no reading for (src/fault.stet). A controller that's `as logged` follows the rules.
-- Each report and relayed entry that an honest controller gets from a scripted one is what the last
-  line to cover it says, or the truth if no line does (also src/script.stet).
-- The honest controllers get one another's reports and relays unchanged.
-- Each round's list has the honest controllers' readings for that round. The hold time and the valves
-  follow from the median of the whole list, except that the valves also shut when a log ends.
-- It starts with nobody locked out. After a lockout, every later median is that of the three honest
-  readings alone.
-- With `--lockout N`, the faulty controller is locked out in the first round that ends N quiet rounds in
-  a row, and never otherwise. So one whose reports all arrive in time stays in. Nobody is locked out
-  without `--lockout`.
-- A cycle's verdict, last round, hold time and lockout are those of every honest controller. None of
-  them had a verdict in an earlier round, and the cycle stops with the valves shut.
-- A cycle runs no more rounds than the sum of the recipe's limits. It always ends, though printing
-  `--trace` or `--explain` may wait for the output to be read.
+The proofs cover the cooking, from the files as they were read to each cycle's result. They also show
+the following.
 
-**On the toy cooker** (src/cycle.stet):
-- In every round, each sensor is within the chosen noise of the cooker's temperature (also
-  src/cooker.stet).
-- No batch passes unless the cooker met the recipe's temperature, to within the noise, at the start of
-  as many rounds as the hold needs. They needn't be in a row.
-- The cooker gets each round's valves and any outage, and nothing else from the controllers or the
-  fault. It stays between 15 and 135 degrees (also src/cooker.stet).
+**The fault is real, but confined.** The chosen fault acts in every round, and its lies and losses reach
+the other controllers. From a scripted controller, they hear exactly what the script says. No message
+between two honest controllers is ever lost or changed. The faulty controller can't move the median
+outside the honest readings, leave the list without a median, or work the valves. The list's entries
+and the valves follow the rules in "How the controllers agree".
 
-**In a replay** (src/cycle.stet):
-- Each honest controller's entry is its logged reading for that very round.
-- No replay starts without at least one round, and a reading for each honest controller in every round
-  (src/logbook.stet). That an empty field is refused, and not filled in or skipped, is only tested.
-- The verdict comes in a round that the log has. The last round counts like any other, and if it
-  brings no verdict, the batch is flagged as `log ended`.
-- No batch passes unless two honest readings met the recipe's temperature in as many of the log's
-  rounds as the hold needs.
-- The result names the last cooked round whose readings disagreed, and names none if there's no such
-  round. A cycle on the toy cooker never names one.
-- If it names none, every median was within 10.0 degrees of three honest readings, however many probes
-  had failed. That the line shows the round is only tested.
+**Every cycle ends, with a verdict that it earned.** It runs no more rounds than the sum of the recipe's
+limits, though printing may wait for the output to be read. A batch passes only with a cool enough
+median. It's flagged only when a stage has used all of its rounds or its log has ended, and the reason
+says which.
 
-**The command** (src/main.stet, src/options.stet):
-- It runs as many cycles as were asked for, and stops early only if a write fails.
-- Each cycle has the recipe, log and script that were read, and the chosen noise, outages, lockout,
-  faulty controller and fault. A replay has no faulty controller or fault unless one was chosen.
-- Each cycle's line is made from that cycle's own result, and is written out before the next starts.
-- The passes are counted correctly for the summary.
+**No undercooked batch passes.** On the toy cooker, each sensor is within the chosen noise. A pass means
+that the cooker met the recipe's temperature, to within that noise, at the start of as many rounds as
+the hold needs. In a replay, it means that two honest readings met it in that many of the log's rounds.
+The rounds needn't be in a row. The cooker gets only each round's valves and any outage, and stays
+between 15 and 135 degrees.
+
+**A replay keeps to its log.** Each honest controller's entry is its logged reading for that very round,
+and the verdict comes in a round that the log has. The result names the last cooked round whose readings
+disagreed. If it names none, every median was within 10.0 degrees of three honest readings, however many
+probes had failed.
+
+**A lockout comes just when it should.** With `--lockout N`, the honest controllers lock the faulty one
+out together, in the first round that ends N quiet rounds in a row, and never otherwise. They never lock
+out one of their own. After a lockout, every median is that of the three honest readings alone.
+
+**The command runs what was asked for.** It runs that many cycles, with the files that were read and the
+options that were chosen, and stops early only if a write fails. Each cycle's line is made from its own
+result, and is written out before the next cycle starts. The passes are counted correctly.
 
 ### Where the proofs stop
 They assume that at most one controller is faulty, that an honest sensor always gives a reading, that
@@ -236,16 +213,28 @@ They don't rule out a crash. Some arithmetic, such as counting rounds and roundi
 temperature, is checked at run time, and a failed check stops the program.
 
 ## What's only tested
-- Reading the options, the recipe, a log's rows and a script's lines, and the messages and exit codes
-  for bad ones.
-- That a file's line ends, and the bytes in its comments, don't change a run.
-- That a cycle's line shows its result truly: the verdict, the reason, the letters and every number.
-- That the summary is printed and shows its counts truly, and all of the trace and the explanation.
-- That an explanation is written out at once, and the exit codes for lost output.
-- What each of the seven faults sends, loses and votes for.
-- How the cooker heats and cools, and that an outage stops its steam.
-- That the sensors err both ways, each on its own, and that a seed repeats its run and gives the same
-  noise for every fault and script.
-- That a log of 100,000 rounds, with a script line for each, takes seconds at most.
-- That a good batch passes under each fault, with or without a lockout.
-- The commands, the recipe, the log and the script on this page, which src/command/readme.tests reads from it.
+- Reading the options and the files is only tested. That includes the messages and exit codes for bad
+  ones, that an honest controller's empty reading is refused, and that a file's line ends and the bytes
+  in its comments don't change a run.
+- So is putting the results into words: each cycle's line, the summary, the trace and the explanation.
+  Tests also check that an explanation is written out at once, and the exit codes for lost output.
+- Tests check what each of the seven faults sends, loses and votes for, and that a good batch passes
+  under each, with or without a lockout.
+- Tests check how the cooker heats and cools, that an outage stops its steam, and that each sensor errs
+  both ways on its own. They check that a seed repeats its run, with the same noise for every fault and
+  script.
+- A test checks that a log of 100,000 rounds, with a script line for each, takes seconds at most.
+- A test runs the commands on this page, and compares its recipe, log and script with the example files.
+
+## Working on it
+Run `stet prove` for the proofs, and `stet test --scripts` for the tests. `stet prove --list-claims`
+prints every claim. NOTES.md has the rules that must always hold.
+
+| To find | Look in |
+|-|-|
+| One controller's rules | src/controller.stet, agreement.stet, lockout.stet and cook.stet |
+| One round of all four, and the claims about it | src/cluster.stet and network.stet |
+| A whole cycle, and the claims about it | src/cycle.stet, setup.stet and feed.stet |
+| The faults | src/fault.stet and script.stet |
+| The readers, and how they differ | src/syntax.stet, options.stet, recipe.stet, logbook.stet and script.stet |
+| The tests of the whole command, by subject | src/command/ |
