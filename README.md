@@ -54,8 +54,8 @@ In each round, every controller:
 3. takes the majority of three accounts of each peer's reading, to build the common list, and
 4. feeds that list's median to the recipe, and votes for steam, water or neither.
 
-A message from another round is ignored. The faulty controller's entry in the list is the value that two
-honest controllers heard from it, and is empty if no two heard the same.
+A message from another round is ignored. The faulty controller's entry in the list is the value that
+two honest controllers heard from it. It's empty if no two heard the same, or if it's locked out.
 
 A valve opens on three votes and no fewer. The controllers ask for water while cooling, and before that
 for steam while the median is less than 1.5 degrees above the recipe's temperature. A cycle stops at its
@@ -174,35 +174,36 @@ controller sends or fails to send, not just for the faults above:
 The proofs cover the cooking, from the files as they were read to each cycle's result. They also show
 the following.
 
-**The fault is real, but confined.** The chosen fault acts in every round, and its lies and losses reach
-the other controllers. From a scripted controller, they hear exactly what the script says. No message
-between two honest controllers is ever lost or changed. The faulty controller can't move the median
-outside the honest readings, leave the list without a median, or work the valves. The list's entries
-and the valves follow the rules in "How the controllers agree".
+**The fault is real, but confined.** The chosen fault acts in every round, and its lies and losses
+reach the other controllers. From a scripted controller, they hear exactly what the script says. No
+message between two honest controllers is ever lost or changed. The faulty controller can't move the
+median outside the honest readings, leave the list without a median, or work the valves. The list's
+entries and the valves follow the rules in "How the controllers agree".
 
-**Every cycle ends, with a verdict that it earned.** It runs no more rounds than the sum of the recipe's
-limits, though printing may wait for the output to be read. A batch passes only with a cool enough
-median. It's flagged only when a stage has used all of its rounds or its log has ended, and the reason
-says which.
+**Every cycle ends, with a verdict that it earned.** It runs no more rounds than the sum of the
+recipe's limits, though printing may wait for the output to be read. A batch passes only with a cool
+enough median. It's flagged only when a stage has used all of its rounds or its log has ended, and
+the reason says which.
 
-**No undercooked batch passes.** On the toy cooker, each sensor is within the chosen noise. A pass means
-that the cooker met the recipe's temperature, to within that noise, at the start of as many rounds as
-the hold needs. In a replay, it means that two honest readings met it in that many of the log's rounds.
-The rounds needn't be in a row. The cooker gets only each round's valves and any outage, and stays
-between 15 and 135 degrees.
+**A liar can't pass a cold batch.** On the toy cooker, each sensor is within the chosen noise. A
+pass means that the cooker met the recipe's temperature, to within that noise, at the start of as
+many rounds as the hold needs. In a replay, it means that two honest readings met it in that many of
+the log's rounds. The rounds needn't be in a row. The cooker gets only each round's valves and any
+outage, and stays between 15 and 135 degrees.
 
-**A replay keeps to its log.** Each honest controller's entry is its logged reading for that very round,
-and the verdict comes in a round that the log has. The result names the last cooked round whose readings
-disagreed. If it names none, every median was within 10.0 degrees of three honest readings, however many
-probes had failed.
+**A replay keeps to its log.** Each honest controller's entry is its logged reading for that very
+round, and the verdict comes in a round that the log has. The result names the last cooked round
+whose readings disagreed. If it names none, every median was within 10.0 degrees of three honest
+readings, however many probes had failed.
 
-**A lockout comes just when it should.** With `--lockout N`, the honest controllers lock the faulty one
-out together, in the first round that ends N quiet rounds in a row, and never otherwise. They never lock
-out one of their own. After a lockout, every median is that of the three honest readings alone.
+**A lockout comes just when it should.** With `--lockout N`, the honest controllers lock the faulty
+one out together, in the first round that ends N quiet rounds in a row, and never otherwise. They
+never lock out one of their own. After a lockout, every median is that of the three honest readings
+alone.
 
-**The command runs what was asked for.** It runs that many cycles, with the files that were read and the
-options that were chosen, and stops early only if a write fails. Each cycle's line is made from its own
-result, and is written out before the next cycle starts. The passes are counted correctly.
+**The command runs what was asked for.** It runs that many cycles, with the files that were read and
+the options that were chosen, and stops early only if a write fails. Each cycle's line is made from
+its own result, and is written out before the next cycle starts. The passes are counted correctly.
 
 ### Where the proofs stop
 They assume that at most one controller is faulty, that an honest sensor always gives a reading, that
